@@ -3,49 +3,59 @@
 
 pub module
 
-import ./weights { Weights }
+import ./report
+import ./sums { Sums }
+
+pub type Finite = report.Finite
+
+pub type Estimate = report.Estimate
+pub type Mean = report.Mean
 
 // Why a call was refused. A call that's refused changes nothing.
-pub type Problem = bad_log_weight | too_many_items | no_weight
+pub type Problem =
+  | bad_log_weight
+  | bad_measurement(Int)  // This holds the measurement's position.
+  | wrong_width(Int)      // This holds the number of measurements that was expected.
+  | too_many_items
+  | no_weight
 
 Problem is Shown {
   fn text(self) -> Text {
     match self {
       :bad_log_weight => "a log weight has to be finite, or minus infinity for a weight of zero"
+      :bad_measurement(at) => "measurement {at} isn't finite"
+      :wrong_width(width) => "each item needs {width.with_noun("measurement", "measurements")}"
       :too_many_items => "the number of items doesn't fit in an Int"
       :no_weight => "no item has a weight above zero"
     }
   }
 }
 
-pub data Estimate {
-  // The logarithm of the sum of the weights.
-  log_total: F64,
-  // How many equally weighted items would be as informative.
-  effective_samples: F64,
-}
-
 pub type Count = Int where it >= 0
 
 pub type Accumulator {
+  // How many measurements each item has.
+  pub readonly width: Size,
   // How many items have been added, including those of zero weight.
   pub readonly count: Count,
-  weights: Weights,
+  sums: Sums,
 }
 
-pub fn Accumulator.new() -> Accumulator { Accumulator { count: 0, weights: Weights.empty() } }
+pub fn Accumulator.new(width: Size) -> Accumulator {
+  Accumulator { width, count: 0, sums: Sums.new(width) }
+}
 
 // Adds one item. A log weight of minus infinity is a weight of zero, so that item is only counted.
-pub fn Accumulator.add(edit self, log_weight: F64) fails Problem {
+pub fn Accumulator.add(edit self, log_weight: F64, measurements: [F64]) fails Problem {
   if log_weight.is_nan() or log_weight == F64.infinity() { fail :bad_log_weight }
+  if measurements.size != @width { fail :wrong_width(@width) }
+  if measurements.find_where(x => not x.is_finite()) is some(at) { fail :bad_measurement(at) }
   @count = @count.checked_add(1) else fail :too_many_items
 
-  if log_weight.is_finite() {
-    @weights = weights.combine(@weights, Weights.single(log_weight))
-  }
+  if log_weight.is_finite() { @sums.add(log_weight, measurements) }
 }
 
 pub fn Accumulator.estimate(self) -> Estimate fails Problem {
-  if @weights.is_empty() { fail :no_weight }
-  Estimate { log_total: @weights.log_total(), effective_samples: @weights.effective_samples() }
+  if @sums.weights.is_empty() { fail :no_weight }
+  report.estimate_of(@sums)
 }

@@ -1,10 +1,21 @@
 const zero_weight = -F64.infinity()
 
 fn with_weights(log_weights: [F64]) -> Accumulator {
-  var accumulator = Accumulator.new()
-  for log_weight in log_weights { accumulator.add(log_weight) }
+  var accumulator = Accumulator.new(0)
+  for log_weight in log_weights { accumulator.add(log_weight, []) }
   accumulator
 }
+
+// Each pair is an item's log weight and its one measurement.
+fn with_items(pairs: [(F64, F64)]) -> Accumulator {
+  var accumulator = Accumulator.new(1)
+  for (log_weight, measurement) in pairs { accumulator.add(log_weight, [measurement]) }
+  accumulator
+}
+
+fn mean_of(pairs: [(F64, F64)]) -> Mean { with_items(pairs).estimate().means[0] }
+
+fn is_close(actual: F64, expected: F64) -> Bool { actual.is_near(expected, 1e-12 * expected.abs()) }
 
 test "weights of 1, 3 and 4 total 8, at any scale" {
   shift = each(0.0, 5000.0, -5000.0)
@@ -29,8 +40,54 @@ test "there's no estimate without any weight" {
   expect with_weights([zero_weight]).estimate() fails :no_weight
 }
 
-test "a bad log weight is refused, and changes nothing" {
-  var accumulator = with_weights([1.0])
-  expect accumulator.add(each(F64.nan(), F64.infinity())) fails :bad_log_weight
-  expect accumulator == with_weights([1.0])
+test "a bad item is refused, and changes nothing" {
+  var accumulator = Accumulator.new(2)
+  accumulator.add(1.0, [2.0, 3.0])
+  before = accumulator
+
+  expect accumulator.add(each(F64.nan(), F64.infinity()), [0.0, 0.0]) fails :bad_log_weight
+  expect accumulator.add(0.0, [0.0]) fails :wrong_width(2)
+  expect accumulator.add(0.0, [0.0, 0.0, 0.0]) fails :wrong_width(2)
+
+  bad = each(F64.nan(), F64.infinity(), -F64.infinity())
+  expect accumulator.add(each(0.0, zero_weight), [0.0, bad]) fails :bad_measurement(1)
+  expect accumulator == before
+}
+
+test "a mean and its error match a calculation by hand, at any scale" {
+  unit = each(1.0, 1e300, 1e-300)
+  mean = mean_of([(0.0, 2.0 * unit), (F64(3).ln(), 6.0 * unit), (F64(4).ln(), -1.0 * unit)])
+  expect is_close(mean.value, 2.0 * unit)
+  expect is_close(mean.error, F64(0 + 9 * 16 + 16 * 9).sqrt() / 8.0 * unit)
+}
+
+test "the largest and smallest measurements can be mixed" {
+  mean = mean_of([(0.0, F64.max_value()), (0.0, F64.min_value())])
+  expect mean.value == 0.0 and is_close(mean.error, F64.max_value() / F64(2).sqrt())
+}
+
+test "a measurement that never varies is its own mean, with no error" {
+  value = each(0.1, F64.max_value())
+  mean = mean_of([(0.3, value), (7.0, value), (-2.0, value)])
+  expect mean.value == value and mean.error == 0.0
+}
+
+test "a large offset doesn't swamp the error" {
+  expect is_close(mean_of([(0.0, 1e12 - 1.0), (0.0, 1e12 + 1.0)]).error, F64(0.5).sqrt())
+}
+
+test "a huge measurement of no weight doesn't wipe out a later one" {
+  expect mean_of([(-5000.0, 1e20), (0.0, 1.0)]).value == 1.0
+}
+
+test "a rare event keeps its error, though its squared weight is too small for a float" {
+  mean = mean_of([(0.0, 0.0), (-600.0, 1.0)])
+  expect is_close(mean.value, F64(-600).exp())
+  expect is_close(mean.error, F64(-600).exp() * F64(2).sqrt())
+}
+
+test "a weight that's too small for a float still counts if its measurement is large" {
+  mean = mean_of([(0.0, 0.0), (-1000.0, F64(700).exp())])
+  expect is_close(mean.value, F64(-300).exp())
+  expect is_close(mean.error, F64(-300).exp() * F64(2).sqrt())
 }
