@@ -55,6 +55,14 @@ pub fn Accumulator.add(edit self, log_weight: F64, measurements: [F64]) fails Pr
   if log_weight.is_finite() { @sums.add(log_weight, measurements) }
 }
 
+// Adds all of the other accumulator's items, as when runs were made side by side.
+pub fn Accumulator.merge(edit self, other: Accumulator) fails Problem {
+  if other.width != @width { fail :wrong_width(@width) }
+  @count = @count.checked_add(other.count) else fail :too_many_items
+
+  @sums.merge(other.sums)
+}
+
 pub fn Accumulator.estimate(self) -> Estimate fails Problem {
   if @sums.weights.is_empty() { fail :no_weight }
   report.estimate_of(@sums)

@@ -91,3 +91,24 @@ test "a weight that's too small for a float still counts if its measurement is l
   expect is_close(mean.value, F64(-300).exp())
   expect is_close(mean.error, F64(-300).exp() * F64(2).sqrt())
 }
+
+test "accumulators of different widths aren't merged" {
+  var accumulator = with_items([(0.0, 1.0)])
+  expect accumulator.merge(with_weights([0.0])) fails :wrong_width(1)
+  expect accumulator == with_items([(0.0, 1.0)])
+}
+
+test "the count is exact up to the largest Int, and more items are refused" {
+  var accumulator = with_items([(0.0, 3.0)])
+  for _ in 0..62 {
+    accumulator.merge(copy accumulator)
+    accumulator.add(0.0, [3.0])
+  }
+
+  before = accumulator
+  expect accumulator.count == Int.max_value()
+  expect accumulator.add(0.0, [1.0]) fails :too_many_items
+  expect accumulator.merge(with_items([(0.0, 1.0)])) fails :too_many_items
+  expect accumulator == before
+  expect is_close(accumulator.estimate().log_total, 63.0 * F64(2).ln())
+}

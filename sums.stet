@@ -20,3 +20,12 @@ pub fn Sums.add(edit self, log_weight: F64, measurements: [F64]) {
     @columns[i] = moments.combine(@columns[i], Moments.single(measurement), mix)
   }
 }
+
+pub fn Sums.merge(edit self, other: Sums) {
+  require other.columns.size == @columns.size
+
+  if other.weights.is_empty() { return }
+  mix = weights.mix(@weights, other.weights)
+  @weights = mix.weights
+  for i, column in other.columns { @columns[i] = moments.combine(@columns[i], column, mix) }
+}

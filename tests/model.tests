@@ -1,0 +1,51 @@
+// Compares the package with the textbook formulas, worked out from a list of all the items.
+
+import logweights { Estimate, Mean }
+import math
+import ./runs { Run, Sample, accumulate, width }
+
+fn largest_log_weight(samples: [Sample]) -> F64 {
+  samples.max_by(sample => sample.log_weight)?.log_weight else panic("a run has an item")
+}
+
+fn relative_weights(samples: [Sample]) -> List<F64> {
+  largest = largest_log_weight(samples)
+  samples.map(sample => (sample.log_weight - largest).exp())
+}
+
+fn plain_mean(weights: [F64], values: [F64]) -> Mean {
+  total = math.exact_sum(weights)
+  value = math.exact_dot(weights, values) / total
+  residuals = List.filled_by(values.size, i => weights[i] * (values[i] - value))
+  Mean { value, error: math.exact_dot(residuals, residuals).sqrt() / total }
+}
+
+fn plain_estimate(samples: [Sample]) -> Estimate {
+  weights = relative_weights(samples)
+  total = math.exact_sum(weights)
+  Estimate {
+    log_total: largest_log_weight(samples) + total.ln(),
+    effective_samples: total * total / math.exact_dot(weights, weights),
+    means: List.filled_by(
+      width,
+      i => plain_mean(weights, samples.map(sample => sample.measurements[i])),
+    ),
+  }
+}
+
+fn expect_same(actual: Estimate, expected: Estimate) {
+  expect actual.log_total.is_near(expected.log_total, 1e-12)
+  expect actual.effective_samples.is_near(expected.effective_samples, 1e-11)
+  expect actual.means.size == width
+  for i, mean in actual.means {
+    expect mean.value.is_near(expected.means[i].value, 1e-12)
+    expect mean.error.is_near(expected.means[i].error, 1e-12)
+  }
+}
+
+test "merged pieces give the textbook estimate" (run: Run, seed: u32) {
+  samples = run.samples()
+  accumulator = accumulate(samples, seed)
+  expect accumulator.count == samples.size
+  expect_same(accumulator.estimate(), plain_estimate(samples))
+}

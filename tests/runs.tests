@@ -1,0 +1,62 @@
+// Generated runs of items, and a way to accumulate them in pieces.
+
+import logweights { Accumulator }
+import random
+
+pub data Sample { log_weight: F64, measurements: List<F64> }
+
+pub const width = 3
+
+// How far apart the log weights are.
+pub table Spread | step: F64 {
+  equal          | 0.0
+  narrow         | 0.015625
+  moderate       | 0.125
+  wide           | 1.0
+  extreme        | 64.0
+}
+
+pub type Order = shuffled | rising | falling
+pub data Run { seed: u32, size: u8, spread: Spread, order: Order }
+
+// The log weights often tie, and are multiples of 1/64, so that they can be shifted exactly. The
+// measurements are a number of either sign, one with an offset, and an event that's 0 or 1.
+pub fn Run.samples(self) -> List<Sample> {
+  var rng = random.new(@seed), samples = List<Sample>()
+  for i in 0..=Int(@size) {
+    is_miss = i > 0 and rng.chance(0.1)
+    log_weight = if is_miss { -F64.infinity() } else { F64(rng.between(-40, 40)) * @spread.step }
+    event = if rng.chance(0.4) { 1.0 } else { 0.0 }
+    samples.push(Sample { log_weight, measurements: [rng.normal(), 100.0 + rng.normal(), event] })
+  }
+
+  match @order {
+    :shuffled => rng.shuffle(edit samples)
+    :rising => samples.sort_by(sample => sample.log_weight)
+    :falling => samples.sort_by(sample => -sample.log_weight)
+  }
+
+  samples
+}
+
+// Deals the samples out to a few accumulators, and merges those at random, both along the way and
+// at the end. The seed decides how.
+pub fn accumulate(samples: [Sample], seed: u32) -> Accumulator {
+  empty = Accumulator.new(width)
+  var rng = random.new(seed)
+  var pieces = List.filled(1 + rng.below(5), empty)
+  for sample in samples {
+    pieces[rng.below(pieces.size)].add(sample.log_weight, sample.measurements)
+    if rng.chance(0.03) {
+      piece = replace(edit pieces[rng.below(pieces.size)], empty)
+      pieces[rng.below(pieces.size)].merge(piece)
+    }
+  }
+
+  while pieces.size > 1 {
+    piece = pieces.swap_remove(rng.below(pieces.size))
+    pieces[rng.below(pieces.size)].merge(piece)
+  }
+
+  pieces[0]
+}
