@@ -3,11 +3,14 @@
 
 pub module
 
+import ./heaviest { Heaviest }
 import ./report
 import ./sums { Sums }
 
-pub type Finite = report.Finite
-
+pub type Few = heaviest.Few
+pub type Finite = heaviest.Finite
+pub type Item = heaviest.Item
+pub type Report = report.Report
 pub type Estimate = report.Estimate
 pub type Mean = report.Mean
 
@@ -16,6 +19,7 @@ pub type Problem =
   | bad_log_weight
   | bad_measurement(Int)  // This holds the measurement's position.
   | wrong_width(Int)      // This holds the number of measurements that was expected.
+  | wrong_few(Int)        // This holds the `few` that was expected.
   | too_many_items
   | no_weight
 
@@ -25,6 +29,7 @@ Problem is Shown {
       :bad_log_weight => "a log weight has to be finite, or minus infinity for a weight of zero"
       :bad_measurement(at) => "measurement {at} isn't finite"
       :wrong_width(width) => "each item needs {width.with_noun("measurement", "measurements")}"
+      :wrong_few(few) => "an accumulator that's merged has to hold {few} aside, as this one does"
       :too_many_items => "the number of items doesn't fit in an Int"
       :no_weight => "no item has a weight above zero"
     }
@@ -38,11 +43,14 @@ pub type Accumulator {
   pub readonly width: Size,
   // How many items have been added, including those of zero weight.
   pub readonly count: Count,
-  sums: Sums,
+  held: Heaviest,
+  // The items that aren't held, apart from those of zero weight.
+  rest: Sums,
 }
 
-pub fn Accumulator.new(width: Size) -> Accumulator {
-  Accumulator { width, count: 0, sums: Sums.new(width) }
+// Each item will have `width` measurements, and the heaviest `few` items will be held aside.
+pub fn Accumulator.new(width: Size, few: Few = 10) -> Accumulator {
+  Accumulator { width, count: 0, held: Heaviest.new(few), rest: Sums.new(width) }
 }
 
 // Adds one item. A log weight of minus infinity is a weight of zero, so that item is only counted.
@@ -52,18 +60,29 @@ pub fn Accumulator.add(edit self, log_weight: F64, measurements: [F64]) fails Pr
   if measurements.find_where(x => not x.is_finite()) is some(at) { fail :bad_measurement(at) }
   @count = @count.checked_add(1) else fail :too_many_items
 
-  if log_weight.is_finite() { @sums.add(log_weight, measurements) }
+  if log_weight == -F64.infinity() { return }
+  if not @held.would_keep(log_weight, measurements) {
+    @rest.add(log_weight, measurements)
+  } else if @held.offer(Item { log_weight, measurements }) is some(displaced) {
+    @rest.add(displaced.log_weight, displaced.measurements)
+  }
 }
 
 // Adds all of the other accumulator's items, as when runs were made side by side.
 pub fn Accumulator.merge(edit self, other: Accumulator) fails Problem {
   if other.width != @width { fail :wrong_width(@width) }
+  if other.held.few != @held.few { fail :wrong_few(@held.few) }
   @count = @count.checked_add(other.count) else fail :too_many_items
 
-  @sums.merge(other.sums)
+  @rest.merge(other.rest)
+  for item in other.held.items {
+    if @held.offer(item) is some(displaced) {
+      @rest.add(displaced.log_weight, displaced.measurements)
+    }
+  }
 }
 
-pub fn Accumulator.estimate(self) -> Estimate fails Problem {
-  if @sums.weights.is_empty() { fail :no_weight }
-  report.estimate_of(@sums)
+pub fn Accumulator.report(self) -> Report fails Problem {
+  if @held.items.is_empty() { fail :no_weight }
+  report.of(@held.items, @rest)
 }

@@ -7,37 +7,41 @@ fn with_weights(log_weights: [F64]) -> Accumulator {
 }
 
 // Each pair is an item's log weight and its one measurement.
-fn with_items(pairs: [(F64, F64)]) -> Accumulator {
-  var accumulator = Accumulator.new(1)
+fn with_items(pairs: [(F64, F64)], few: Few = 10) -> Accumulator {
+  var accumulator = Accumulator.new(1, few)
   for (log_weight, measurement) in pairs { accumulator.add(log_weight, [measurement]) }
   accumulator
 }
 
-fn mean_of(pairs: [(F64, F64)]) -> Mean { with_items(pairs).estimate().means[0] }
+// This is tried with all of the items held aside, and with only one.
+fn mean_of(pairs: [(F64, F64)]) -> Mean {
+  with_items(pairs, each(10, 1)).report().estimate.means[0]
+}
 
 fn is_close(actual: F64, expected: F64) -> Bool { actual.is_near(expected, 1e-12 * expected.abs()) }
 
 test "weights of 1, 3 and 4 total 8, at any scale" {
   shift = each(0.0, 5000.0, -5000.0)
-  estimate = with_weights([1.0, 3.0, 4.0].map(weight => weight.ln() + shift)).estimate()
+  estimate = with_weights([1.0, 3.0, 4.0].map(weight => weight.ln() + shift)).report().estimate
   expect estimate.log_total.is_near(F64(8).ln() + shift, 1e-11)
   expect estimate.effective_samples.is_near(64.0 / 26.0, 1e-11)
 }
 
 test "the largest and smallest log weights can be mixed" {
-  estimate = with_weights([F64.min_value(), F64.max_value(), 0.0, F64.max_value()]).estimate()
+  estimate =
+    with_weights([F64.min_value(), F64.max_value(), 0.0, F64.max_value()]).report().estimate
   expect estimate.log_total == F64.max_value() and estimate.effective_samples == 2.0
 }
 
 test "an item of zero weight is counted, and adds nothing" {
   accumulator = with_weights([zero_weight, 2.0, zero_weight])
   expect accumulator.count == 3
-  expect accumulator.estimate() == with_weights([2.0]).estimate()
+  expect accumulator.report().estimate == with_weights([2.0]).report().estimate
 }
 
 test "there's no estimate without any weight" {
-  expect with_weights([]).estimate() fails :no_weight
-  expect with_weights([zero_weight]).estimate() fails :no_weight
+  expect with_weights([]).report() fails :no_weight
+  expect with_weights([zero_weight]).report() fails :no_weight
 }
 
 test "a bad item is refused, and changes nothing" {
@@ -92,9 +96,10 @@ test "a weight that's too small for a float still counts if its measurement is l
   expect is_close(mean.error, F64(-300).exp() * F64(2).sqrt())
 }
 
-test "accumulators of different widths aren't merged" {
+test "accumulators of different shapes aren't merged" {
   var accumulator = with_items([(0.0, 1.0)])
   expect accumulator.merge(with_weights([0.0])) fails :wrong_width(1)
+  expect accumulator.merge(with_items([(0.0, 1.0)], few: 3)) fails :wrong_few(10)
   expect accumulator == with_items([(0.0, 1.0)])
 }
 
@@ -110,5 +115,17 @@ test "the count is exact up to the largest Int, and more items are refused" {
   expect accumulator.add(0.0, [1.0]) fails :too_many_items
   expect accumulator.merge(with_items([(0.0, 1.0)])) fails :too_many_items
   expect accumulator == before
-  expect is_close(accumulator.estimate().log_total, 63.0 * F64(2).ln())
+  expect is_close(accumulator.report().estimate.log_total, 63.0 * F64(2).ln())
+}
+
+test "the heaviest items are reported in order, with their share of the weight" {
+  report = with_items([1.0, 4.0, 2.0, 3.0].map(weight => (weight.ln(), weight)), few: 2).report()
+  expect report.heaviest.map(item => item.measurements[0]) == [4.0, 3.0]
+  expect is_close(report.heaviest_share, 0.7)
+}
+
+test "of items that weigh the same, those with the larger measurements are held" {
+  var accumulator = with_items([(0.0, 2.0), (0.0, 5.0), (0.0, 1.0)], few: 2)
+  accumulator.merge(with_items([(0.0, 3.0), (-1.0, 9.0)], few: 2))
+  expect accumulator.report().heaviest.map(item => item.measurements[0]) == [5.0, 3.0]
 }

@@ -1,9 +1,8 @@
 // What an accumulator says about its items.
 
+import ./heaviest { Finite, Item }
 import ./sums { Sums }
-
-// The package promises never to overflow, so this is tested on each number that it reports.
-pub type Finite = F64 where it.is_finite()
+import ./weights
 
 // The weighted mean of one measurement.
 pub data Mean {
@@ -21,7 +20,25 @@ pub data Estimate {
   means: List<Mean>,
 }
 
-pub fn estimate_of(group: Sums) -> Estimate {
+pub data Report {
+  estimate: Estimate,
+  // The items that were held aside, with the heaviest first.
+  heaviest: List<Item>,
+  // Their share of the total weight, from 0 to 1.
+  heaviest_share: Finite,
+}
+
+// `held` is the heaviest items, of which there's at least one, and `rest` sums up all the others.
+pub fn of(held: [Item], rest: Sums) -> Report {
+  var all = Sums.new(rest.columns.size)
+  for item in reverse held { all.add(item.log_weight, item.measurements) }
+  heaviest_share = weights.mix(all.weights, rest.weights).a.share.value()
+  all.merge(rest)
+
+  Report { estimate: estimate_of(all), heaviest: held, heaviest_share }
+}
+
+fn estimate_of(group: Sums) -> Estimate {
   Estimate {
     log_total: group.weights.log_total(),
     effective_samples: group.weights.effective_samples(),

@@ -33,6 +33,14 @@ fn plain_estimate(samples: [Sample]) -> Estimate {
   }
 }
 
+// The samples that have any weight, with the heaviest first.
+fn ranked(samples: [Sample]) -> List<Sample> {
+  samples
+    .filter(sample => sample.log_weight.is_finite())
+    .sorted_by(sample => (sample.log_weight, sample.measurements[0], sample.measurements[1]))
+    .reversed()
+}
+
 fn expect_same(actual: Estimate, expected: Estimate) {
   expect actual.log_total.is_near(expected.log_total, 1e-12)
   expect actual.effective_samples.is_near(expected.effective_samples, 1e-11)
@@ -45,7 +53,22 @@ fn expect_same(actual: Estimate, expected: Estimate) {
 
 test "merged pieces give the textbook estimate" (run: Run, seed: u32) {
   samples = run.samples()
-  accumulator = accumulate(samples, seed)
+  accumulator = accumulate(samples, seed, run.few)
   expect accumulator.count == samples.size
-  expect_same(accumulator.estimate(), plain_estimate(samples))
+  expect_same(accumulator.report().estimate, plain_estimate(samples))
+}
+
+test "merged pieces hold exactly the heaviest items" (run: Run, seed: u32) {
+  samples = ranked(run.samples())
+  report = accumulate(run.samples(), seed, run.few).report()
+  held = report.heaviest.map(item => Sample {
+    log_weight: item.log_weight,
+    measurements: item.measurements,
+  })
+
+  expect held == samples.first_items(run.few)
+
+  weights = relative_weights(samples)
+  share = math.exact_sum(weights.first_items(run.few)) / math.exact_sum(weights)
+  expect report.heaviest_share.is_near(share, 1e-13)
 }

@@ -17,7 +17,8 @@ pub table Spread | step: F64 {
 }
 
 pub type Order = shuffled | rising | falling
-pub data Run { seed: u32, size: u8, spread: Spread, order: Order }
+pub type Few = Int where 1 <= it <= 12
+pub data Run { seed: u32, size: u8, few: Few, spread: Spread, order: Order }
 
 // The log weights often tie, and are multiples of 1/64, so that they can be shifted exactly. The
 // measurements are a number of either sign, one with an offset, and an event that's 0 or 1.
@@ -41,8 +42,8 @@ pub fn Run.samples(self) -> List<Sample> {
 
 // Deals the samples out to a few accumulators, and merges those at random, both along the way and
 // at the end. The seed decides how.
-pub fn accumulate(samples: [Sample], seed: u32) -> Accumulator {
-  empty = Accumulator.new(width)
+pub fn accumulate(samples: [Sample], seed: u32, few: Int) -> Accumulator {
+  empty = Accumulator.new(width, few)
   var rng = random.new(seed)
   var pieces = List.filled(1 + rng.below(5), empty)
   for sample in samples {
