@@ -129,3 +129,17 @@ test "of items that weigh the same, those with the larger measurements are held"
   accumulator.merge(with_items([(0.0, 3.0), (-1.0, 9.0)], few: 2))
   expect accumulator.report().heaviest.map(item => item.measurements[0]) == [5.0, 3.0]
 }
+
+test "capping brings back the items that a giant had drowned out" {
+  report = with_items([(0.0, 1.0), (1e300, 90.0), (F64(2).ln(), 2.0)], few: 1).report()
+  expect report.estimate.means[0].value == 90.0
+
+  expect report.log_cap == F64(2).ln()
+  expect is_close(report.capped.log_total, F64(1 + 2 + 2).ln())
+  expect is_close(report.capped.means[0].value, (1.0 + 2.0 * 90.0 + 2.0 * 2.0) / 5.0)
+}
+
+test "if every item is held, the capped mean is the unweighted one" {
+  report = with_items([(-7.0, 1.0), (900.0, 5.0)]).report()
+  expect report.log_cap == -7.0 and report.capped.means[0].value == 3.0
+}

@@ -22,6 +22,10 @@ pub data Estimate {
 
 pub data Report {
   estimate: Estimate,
+  // The same, with the heaviest items' log weights lowered to `log_cap`. It varies less from one
+  // run to the next, but it's biased, and its errors don't include that bias.
+  capped: Estimate,
+  log_cap: Finite,
   // The items that were held aside, with the heaviest first.
   heaviest: List<Item>,
   // Their share of the total weight, from 0 to 1.
@@ -35,7 +39,23 @@ pub fn of(held: [Item], rest: Sums) -> Report {
   heaviest_share = weights.mix(all.weights, rest.weights).a.share.value()
   all.merge(rest)
 
-  Report { estimate: estimate_of(all), heaviest: held, heaviest_share }
+  log_cap = log_cap_of(held, rest)
+  var capped = Sums.new(rest.columns.size)
+  for item in held { capped.add(log_cap, item.measurements) }
+  capped.merge(rest)
+
+  Report {
+    estimate: estimate_of(all),
+    capped: estimate_of(capped),
+    log_cap,
+    heaviest: held,
+    heaviest_share,
+  }
+}
+
+// The cap is the heaviest weight that isn't held. If every item is held, it's the lightest of them.
+fn log_cap_of(held: [Item], rest: Sums) -> F64 {
+  if rest.weights.is_empty() { held[held.size - 1].log_weight } else { rest.weights.log_largest }
 }
 
 fn estimate_of(group: Sums) -> Estimate {

@@ -8,18 +8,25 @@ fn shifted(samples: [Sample], shift: F64) -> List<Sample> {
   samples.map(sample => Sample { ..sample, log_weight: sample.log_weight + shift })
 }
 
+// The plain estimate before and after a shift, and then the capped one.
+fn around_shift(run: Run, seed: u32, shift: F64) -> List<(Estimate, Estimate)> {
+  before = accumulate(run.samples(), seed, run.few).report()
+  after = accumulate(shifted(run.samples(), shift), seed, run.few).report()
+  [(before.estimate, after.estimate), (before.capped, after.capped)]
+}
+
 test "a shift that doesn't round changes no bit of the means" (run: Run, seed: u32, steps: i32) {
   shift = F64(steps) * 1024.0
-  before = accumulate(run.samples(), seed, run.few).report().estimate
-  after = accumulate(shifted(run.samples(), shift), seed, run.few).report().estimate
-  expect after.means == before.means and after.effective_samples == before.effective_samples
-  expect after.log_total.is_near(before.log_total + shift, 1e-15 * (shift.abs() + 3000.0))
+  for (before, after) in around_shift(run, seed, shift) {
+    expect after.means == before.means and after.effective_samples == before.effective_samples
+    expect after.log_total.is_near(before.log_total + shift, 1e-15 * (shift.abs() + 3000.0))
+  }
 }
 
 test "a shift that rounds changes the means only by rounding" (run: Run, seed: u32, steps: i16) {
-  before = accumulate(run.samples(), seed, run.few).report().estimate
-  after = accumulate(shifted(run.samples(), F64(steps) / 0.7), seed, run.few).report().estimate
-  for i, mean in after.means { expect mean.value.is_near(before.means[i].value, 1e-10) }
+  for (before, after) in around_shift(run, seed, F64(steps) / 0.7) {
+    for i, mean in after.means { expect mean.value.is_near(before.means[i].value, 1e-10) }
+  }
 }
 
 const magnitudes = [
@@ -68,6 +75,9 @@ fn expect_in_range(estimate: Estimate, samples: [Sample]) {
 test "nothing overflows, and each mean lies among its measurements" (seed: u32, size: u8) {
   for offset in 0..20 {
     samples = extreme_samples(seed +% u32(offset), 1 + Int(size) % 40)
-    expect_in_range(accumulate(samples, seed, 1 + offset % 5).report().estimate, samples)
+    report = accumulate(samples, seed, 1 + offset % 5).report()
+    expect_in_range(report.estimate, samples)
+    expect_in_range(report.capped, samples)
+    expect 0.0 < report.heaviest_share <= 1.0
   }
 }

@@ -72,3 +72,13 @@ test "merged pieces hold exactly the heaviest items" (run: Run, seed: u32) {
   share = math.exact_sum(weights.first_items(run.few)) / math.exact_sum(weights)
   expect report.heaviest_share.is_near(share, 1e-13)
 }
+
+test "the capped estimate is the textbook one for the capped weights" (run: Run, seed: u32) {
+  samples = ranked(run.samples())
+  log_cap = samples[min(run.few, samples.size - 1)].log_weight
+  capped = samples.map(sample => Sample { ..sample, log_weight: min(sample.log_weight, log_cap) })
+
+  report = accumulate(run.samples(), seed, run.few).report()
+  expect report.log_cap == log_cap
+  expect_same(report.capped, plain_estimate(capped))
+}
