@@ -6,10 +6,13 @@ pub module
 import ./heaviest { Heaviest }
 import ./report
 import ./sums { Sums }
+import ./verdict
 
 pub type Few = heaviest.Few
 pub type Finite = heaviest.Finite
 pub type Item = heaviest.Item
+pub type Verdict = verdict.Verdict
+pub type Warning = verdict.Warning
 pub type Report = report.Report
 pub type Estimate = report.Estimate
 pub type Mean = report.Mean
@@ -82,7 +85,8 @@ pub fn Accumulator.merge(edit self, other: Accumulator) fails Problem {
   }
 }
 
-pub fn Accumulator.report(self) -> Report fails Problem {
+// Reports on the items so far, and says whether too few of them dominate. More can be added later.
+pub fn Accumulator.assess(self) -> Verdict fails Problem {
   if @held.items.is_empty() { fail :no_weight }
-  report.of(@held.items, @rest)
+  verdict.judge(report.of(@held.items, @rest), @held.few)
 }

@@ -15,33 +15,37 @@ fn with_items(pairs: [(F64, F64)], few: Few = 10) -> Accumulator {
 
 // This is tried with all of the items held aside, and with only one.
 fn mean_of(pairs: [(F64, F64)]) -> Mean {
-  with_items(pairs, each(10, 1)).report().estimate.means[0]
+  with_items(pairs, each(10, 1)).assess().ignoring_warnings().estimate.means[0]
 }
 
 fn is_close(actual: F64, expected: F64) -> Bool { actual.is_near(expected, 1e-12 * expected.abs()) }
 
 test "weights of 1, 3 and 4 total 8, at any scale" {
   shift = each(0.0, 5000.0, -5000.0)
-  estimate = with_weights([1.0, 3.0, 4.0].map(weight => weight.ln() + shift)).report().estimate
+  estimate = with_weights([1.0, 3.0, 4.0].map(weight => weight.ln() + shift))
+    .assess()
+    .ignoring_warnings().estimate
   expect estimate.log_total.is_near(F64(8).ln() + shift, 1e-11)
   expect estimate.effective_samples.is_near(64.0 / 26.0, 1e-11)
 }
 
 test "the largest and smallest log weights can be mixed" {
-  estimate =
-    with_weights([F64.min_value(), F64.max_value(), 0.0, F64.max_value()]).report().estimate
+  estimate = with_weights([F64.min_value(), F64.max_value(), 0.0, F64.max_value()])
+    .assess()
+    .ignoring_warnings().estimate
   expect estimate.log_total == F64.max_value() and estimate.effective_samples == 2.0
 }
 
 test "an item of zero weight is counted, and adds nothing" {
   accumulator = with_weights([zero_weight, 2.0, zero_weight])
   expect accumulator.count == 3
-  expect accumulator.report().estimate == with_weights([2.0]).report().estimate
+  expect accumulator.assess().ignoring_warnings().estimate
+    == with_weights([2.0]).assess().ignoring_warnings().estimate
 }
 
 test "there's no estimate without any weight" {
-  expect with_weights([]).report() fails :no_weight
-  expect with_weights([zero_weight]).report() fails :no_weight
+  expect with_weights([]).assess() fails :no_weight
+  expect with_weights([zero_weight]).assess() fails :no_weight
 }
 
 test "a bad item is refused, and changes nothing" {
@@ -115,11 +119,13 @@ test "the count is exact up to the largest Int, and more items are refused" {
   expect accumulator.add(0.0, [1.0]) fails :too_many_items
   expect accumulator.merge(with_items([(0.0, 1.0)])) fails :too_many_items
   expect accumulator == before
-  expect is_close(accumulator.report().estimate.log_total, 63.0 * F64(2).ln())
+  expect is_close(accumulator.assess().ignoring_warnings().estimate.log_total, 63.0 * F64(2).ln())
 }
 
 test "the heaviest items are reported in order, with their share of the weight" {
-  report = with_items([1.0, 4.0, 2.0, 3.0].map(weight => (weight.ln(), weight)), few: 2).report()
+  report = with_items([1.0, 4.0, 2.0, 3.0].map(weight => (weight.ln(), weight)), few: 2)
+    .assess()
+    .ignoring_warnings()
   expect report.heaviest.map(item => item.measurements[0]) == [4.0, 3.0]
   expect is_close(report.heaviest_share, 0.7)
 }
@@ -127,11 +133,13 @@ test "the heaviest items are reported in order, with their share of the weight" 
 test "of items that weigh the same, those with the larger measurements are held" {
   var accumulator = with_items([(0.0, 2.0), (0.0, 5.0), (0.0, 1.0)], few: 2)
   accumulator.merge(with_items([(0.0, 3.0), (-1.0, 9.0)], few: 2))
-  expect accumulator.report().heaviest.map(item => item.measurements[0]) == [5.0, 3.0]
+  expect accumulator.assess().ignoring_warnings().heaviest.map(item => item.measurements[0])
+    == [5.0, 3.0]
 }
 
 test "capping brings back the items that a giant had drowned out" {
-  report = with_items([(0.0, 1.0), (1e300, 90.0), (F64(2).ln(), 2.0)], few: 1).report()
+  report =
+    with_items([(0.0, 1.0), (1e300, 90.0), (F64(2).ln(), 2.0)], few: 1).assess().ignoring_warnings()
   expect report.estimate.means[0].value == 90.0
 
   expect report.log_cap == F64(2).ln()
@@ -140,6 +148,6 @@ test "capping brings back the items that a giant had drowned out" {
 }
 
 test "if every item is held, the capped mean is the unweighted one" {
-  report = with_items([(-7.0, 1.0), (900.0, 5.0)]).report()
+  report = with_items([(-7.0, 1.0), (900.0, 5.0)]).assess().ignoring_warnings()
   expect report.log_cap == -7.0 and report.capped.means[0].value == 3.0
 }

@@ -10,8 +10,8 @@ fn shifted(samples: [Sample], shift: F64) -> List<Sample> {
 
 // The plain estimate before and after a shift, and then the capped one.
 fn around_shift(run: Run, seed: u32, shift: F64) -> List<(Estimate, Estimate)> {
-  before = accumulate(run.samples(), seed, run.few).report()
-  after = accumulate(shifted(run.samples(), shift), seed, run.few).report()
+  before = accumulate(run.samples(), seed, run.few).assess().ignoring_warnings()
+  after = accumulate(shifted(run.samples(), shift), seed, run.few).assess().ignoring_warnings()
   [(before.estimate, after.estimate), (before.capped, after.capped)]
 }
 
@@ -75,7 +75,7 @@ fn expect_in_range(estimate: Estimate, samples: [Sample]) {
 test "nothing overflows, and each mean lies among its measurements" (seed: u32, size: u8) {
   for offset in 0..20 {
     samples = extreme_samples(seed +% u32(offset), 1 + Int(size) % 40)
-    report = accumulate(samples, seed, 1 + offset % 5).report()
+    report = accumulate(samples, seed, 1 + offset % 5).assess().ignoring_warnings()
     expect_in_range(report.estimate, samples)
     expect_in_range(report.capped, samples)
     expect 0.0 < report.heaviest_share <= 1.0

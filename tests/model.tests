@@ -2,16 +2,7 @@
 
 import logweights { Estimate, Mean }
 import math
-import ./runs { Run, Sample, accumulate, width }
-
-fn largest_log_weight(samples: [Sample]) -> F64 {
-  samples.max_by(sample => sample.log_weight)?.log_weight else panic("a run has an item")
-}
-
-fn relative_weights(samples: [Sample]) -> List<F64> {
-  largest = largest_log_weight(samples)
-  samples.map(sample => (sample.log_weight - largest).exp())
-}
+import ./runs { Run, Sample, accumulate, largest_log_weight, relative_weights, width }
 
 fn plain_mean(weights: [F64], values: [F64]) -> Mean {
   total = math.exact_sum(weights)
@@ -55,12 +46,12 @@ test "merged pieces give the textbook estimate" (run: Run, seed: u32) {
   samples = run.samples()
   accumulator = accumulate(samples, seed, run.few)
   expect accumulator.count == samples.size
-  expect_same(accumulator.report().estimate, plain_estimate(samples))
+  expect_same(accumulator.assess().ignoring_warnings().estimate, plain_estimate(samples))
 }
 
 test "merged pieces hold exactly the heaviest items" (run: Run, seed: u32) {
   samples = ranked(run.samples())
-  report = accumulate(run.samples(), seed, run.few).report()
+  report = accumulate(run.samples(), seed, run.few).assess().ignoring_warnings()
   held = report.heaviest.map(item => Sample {
     log_weight: item.log_weight,
     measurements: item.measurements,
@@ -78,7 +69,7 @@ test "the capped estimate is the textbook one for the capped weights" (run: Run,
   log_cap = samples[min(run.few, samples.size - 1)].log_weight
   capped = samples.map(sample => Sample { ..sample, log_weight: min(sample.log_weight, log_cap) })
 
-  report = accumulate(run.samples(), seed, run.few).report()
+  report = accumulate(run.samples(), seed, run.few).assess().ignoring_warnings()
   expect report.log_cap == log_cap
   expect_same(report.capped, plain_estimate(capped))
 }

@@ -40,6 +40,15 @@ pub fn Run.samples(self) -> List<Sample> {
   samples
 }
 
+pub fn largest_log_weight(samples: [Sample]) -> F64 {
+  samples.max_by(sample => sample.log_weight)?.log_weight else panic("a run has an item")
+}
+
+pub fn relative_weights(samples: [Sample]) -> List<F64> {
+  largest = largest_log_weight(samples)
+  samples.map(sample => (sample.log_weight - largest).exp())
+}
+
 // Deals the samples out to a few accumulators, and merges those at random, both along the way and
 // at the end. The seed decides how.
 pub fn accumulate(samples: [Sample], seed: u32, few: Int) -> Accumulator {

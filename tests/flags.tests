@@ -1,0 +1,66 @@
+// When a result is flagged as dominated, and when it isn't.
+
+import logweights { Accumulator, Warning }
+import math
+import ./runs { Run, accumulate, relative_weights }
+
+fn add_copies(edit accumulator: Accumulator, copies: Int, log_weight: F64, measurements: [F64]) {
+  for _ in 0..copies { accumulator.add(log_weight, measurements) }
+}
+
+fn warnings_of(accumulator: Accumulator) -> List<Warning> {
+  match accumulator.assess() {
+    :balanced(_) => []
+    :dominated(_, warnings) => {
+      expect not warnings.is_empty()
+      warnings
+    }
+  }
+}
+
+fn warnings_for_equal_items(copies: Int, few: Int) -> List<Text> {
+  var accumulator = Accumulator.new(0, few)
+  add_copies(edit accumulator, copies, -900.0, [])
+  warnings_of(accumulator).map(warning => "{warning}")
+}
+
+test warnings_for_equal_items {
+  1, 10  => ["the heaviest items carry 100.0% of the weight", "the weights amount to only 1.0 samples"]
+  20, 10 => ["the heaviest items carry 50.0% of the weight", "the weights amount to only 20.0 samples"]
+  21, 10 => ["the weights amount to only 21.0 samples"]
+  49, 10 => ["the weights amount to only 49.0 samples"]
+  50, 10 => []
+  4, 1   => ["the weights amount to only 4.0 samples"]
+  5, 1   => []
+}
+
+test "items of zero weight don't make up the numbers" {
+  var accumulator = Accumulator.new(0)
+  add_copies(edit accumulator, 1000, -F64.infinity(), [])
+  add_copies(edit accumulator, 3, 0.0, [])
+  expect warnings_of(accumulator) == [:heaviest_items(1.0), :few_effective_samples(3.0)]
+}
+
+test "a balanced run is flagged once a giant is merged into it" {
+  var light = Accumulator.new(0, few: 1), heavy = Accumulator.new(0, few: 1)
+  add_copies(edit light, 1000, 0.0, [])
+  expect warnings_of(light).is_empty()
+
+  heavy.add(8.0, [])
+  light.merge(heavy)
+  expect warnings_of(light) is [:heaviest_items(_), :few_effective_samples(_)]
+}
+
+// Whether some `few` of the amounts make up half of their sum.
+fn is_carried_by(few: Int, amounts: [F64]) -> Bool {
+  math.exact_sum(amounts.sorted_by(amount => amount).last_items(few))
+    >= 0.5 * math.exact_sum(amounts)
+}
+
+test "a result is flagged whenever a few items carry half of the weight" (run: Run, seed: u32) {
+  samples = run.samples()
+  if is_carried_by(run.few, relative_weights(samples)) {
+    expect warnings_of(accumulate(samples, seed, run.few))
+      .any(warning => warning is :few_effective_samples(_))
+  }
+}

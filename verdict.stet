@@ -1,0 +1,41 @@
+// Decides whether a report rests on too few items.
+
+import ./heaviest { Few }
+import ./report { Report }
+
+pub type Warning =
+  | heaviest_items(F64)         // The items that were held aside carry this share: half or more.
+  | few_effective_samples(F64)  // The weights amount to only this many samples.
+
+Warning is Shown {
+  fn text(self) -> Text {
+    match self {
+      :heaviest_items(share) =>
+        "the heaviest items carry {(100.0 * share).to_fixed(1)}% of the weight"
+      :few_effective_samples(samples) => "the weights amount to only {samples.to_fixed(1)} samples"
+    }
+  }
+}
+
+// A report comes inside its verdict, so that a caller can't overlook the warnings.
+pub type Verdict = balanced(Report) | dominated(Report, List<Warning>)
+
+pub fn Verdict.ignoring_warnings(take self) -> Report {
+  match take self {
+    :balanced(report) | :dominated(report, _) => report
+  }
+}
+
+// If `few` items carry half of a sum, it has at most 4 * few effective samples. Asking for a
+// quarter more than that means that rounding can't let such a sum through.
+fn is_too_few(effective_samples: F64, few: Few) -> Bool { effective_samples < 5.0 * F64(few) }
+
+pub fn judge(take report: Report, few: Few) -> Verdict {
+  var warnings = List<Warning>()
+  if report.heaviest_share >= 0.5 { warnings.push(:heaviest_items(report.heaviest_share)) }
+
+  samples = report.estimate.effective_samples
+  if is_too_few(samples, few) { warnings.push(:few_effective_samples(samples)) }
+
+  if warnings.is_empty() { :balanced(report) } else { :dominated(report, warnings) }
+}
