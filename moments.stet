@@ -10,8 +10,9 @@ const smallest_safe_square = 1e-290
 
 // Each field is of the halved measurements, so that the gap between any two fits in a float.
 pub type Moments {
-  // The mean, by weight.
+  // The mean and the mean absolute value, by weight.
   average: F64,
+  magnitude: F64,
   // The mean and the standard deviation, by squared weight.
   center: F64,
   spread: F64,
@@ -20,7 +21,7 @@ pub type Moments {
 // The moments of a group that has one item.
 pub fn Moments.single(measurement: F64) -> Moments {
   half = 0.5 * measurement
-  Moments { average: half, center: half, spread: 0.0 }
+  Moments { average: half, magnitude: half.abs(), center: half, spread: 0.0 }
 }
 
 pub fn Moments.mean(self) -> F64 { 2.0 * @average }
@@ -31,11 +32,22 @@ pub fn Moments.error(self, weights: Weights) -> F64 {
   2.0 * (scale * @spread).hypot(scale * (@center - @average))
 }
 
+// How many items the mean really rests on, which is (Σ w|x|)² / Σ w²x². It's 0 if the terms are all
+// zero, or too close to it for a float to tell how they compare.
+pub fn Moments.effective_samples(self, weights: Weights) -> F64 {
+  root_mean_square = @center.hypot(@spread)
+  if root_mean_square < F64.smallest_normal() { return 0.0 }
+
+  ratio = @magnitude / root_mean_square
+  weights.effective_samples() * ratio * ratio
+}
+
 // The moments of two groups together.
 pub inline fn combine(a: Moments, b: Moments, mix: Mix) -> Moments {
   between = mix.a.amplitude.of(mix.b.amplitude.of(b.center - a.center))
   Moments {
     average: blend(a.average, mix.a.share, b.average, mix.b.share),
+    magnitude: blend(a.magnitude, mix.a.share, b.magnitude, mix.b.share),
     center: blend(a.center, mix.a.amplitude.squared(), b.center, mix.b.amplitude.squared()),
     spread: norm(mix.a.amplitude.of(a.spread), mix.b.amplitude.of(b.spread), between),
   }

@@ -9,6 +9,8 @@ pub data Mean {
   value: Finite,
   // One standard error, if the items are independent.
   error: Finite,
+  // How many items the mean rests on. For a rare event, only the items that saw it count.
+  effective_samples: Finite,
 }
 
 pub data Estimate {
@@ -65,6 +67,7 @@ fn estimate_of(group: Sums) -> Estimate {
     means: group.columns.map(column => Mean {
       value: column.mean(),
       error: column.error(group.weights),
+      effective_samples: column.effective_samples(group.weights),
     }),
   }
 }

@@ -4,8 +4,9 @@ import ./heaviest { Few }
 import ./report { Report }
 
 pub type Warning =
-  | heaviest_items(F64)         // The items that were held aside carry this share: half or more.
+  | heaviest_items(F64)  // The items that were held aside carry this share: half or more.
   | few_effective_samples(F64)  // The weights amount to only this many samples.
+  | thin_mean(Int, F64)  // The mean at this position, plain or capped, rests on only this many.
 
 Warning is Shown {
   fn text(self) -> Text {
@@ -13,6 +14,7 @@ Warning is Shown {
       :heaviest_items(share) =>
         "the heaviest items carry {(100.0 * share).to_fixed(1)}% of the weight"
       :few_effective_samples(samples) => "the weights amount to only {samples.to_fixed(1)} samples"
+      :thin_mean(at, samples) => "mean {at} rests on only {samples.to_fixed(1)} samples"
     }
   }
 }
@@ -36,6 +38,12 @@ pub fn judge(take report: Report, few: Few) -> Verdict {
 
   samples = report.estimate.effective_samples
   if is_too_few(samples, few) { warnings.push(:few_effective_samples(samples)) }
+
+  // The weights can be even, and a mean still come from a few items with large measurements.
+  for at, mean in report.estimate.means {
+    fewest = min(mean.effective_samples, report.capped.means[at].effective_samples)
+    if is_too_few(fewest, few) { warnings.push(:thin_mean(at, fewest)) }
+  }
 
   if warnings.is_empty() { :balanced(report) } else { :dominated(report, warnings) }
 }

@@ -69,6 +69,7 @@ fn expect_in_range(estimate: Estimate, samples: [Sample]) {
     expect samples.any(sample => sample.measurements[i] <= mean.value + 5e-324)
     expect samples.any(sample => sample.measurements[i] >= mean.value - 5e-324)
     expect mean.error.is_finite() and mean.error >= 0.0
+    expect 0.0 <= mean.effective_samples <= F64(samples.size) + 1e-9
   }
 }
 

@@ -2,7 +2,7 @@
 
 import logweights { Accumulator, Warning }
 import math
-import ./runs { Run, accumulate, relative_weights }
+import ./runs { Run, accumulate, relative_weights, width }
 
 fn add_copies(edit accumulator: Accumulator, copies: Int, log_weight: F64, measurements: [F64]) {
   for _ in 0..copies { accumulator.add(log_weight, measurements) }
@@ -51,6 +51,31 @@ test "a balanced run is flagged once a giant is merged into it" {
   expect warnings_of(light) is [:heaviest_items(_), :few_effective_samples(_)]
 }
 
+test "an event that few items saw is flagged, though the weights are even" {
+  hits = each(0, 1, 3)
+  var accumulator = Accumulator.new(2)
+  add_copies(edit accumulator, 1000, 0.0, [1.0, 0.0])
+  add_copies(edit accumulator, hits, each(0.0, -600.0), [1.0, 1.0])
+  expect warnings_of(accumulator).map(warning => "{warning}")
+    == ["mean 1 rests on only {hits}.0 samples"]
+}
+
+test "an event that many items saw isn't flagged, however rare it is" {
+  var accumulator = Accumulator.new(1)
+  add_copies(edit accumulator, 100, 0.0, [0.0])
+  add_copies(edit accumulator, 100, -600.0, [1.0])
+  expect warnings_of(accumulator).is_empty()
+}
+
+test "a mean that's dominated only once it's capped is flagged" {
+  var accumulator = Accumulator.new(1)
+  add_copies(edit accumulator, 1000, 0.0, [0.0])
+  add_copies(edit accumulator, 10, F64(10).ln(), [0.1])
+  add_copies(edit accumulator, 45, 0.0, [1.0])
+  expect accumulator.assess().ignoring_warnings().estimate.means[0].effective_samples > 54.0
+  expect warnings_of(accumulator) is [:thin_mean(0, _)]
+}
+
 // Whether some `few` of the amounts make up half of their sum.
 fn is_carried_by(few: Int, amounts: [F64]) -> Bool {
   math.exact_sum(amounts.sorted_by(amount => amount).last_items(few))
@@ -62,5 +87,17 @@ test "a result is flagged whenever a few items carry half of the weight" (run: R
   if is_carried_by(run.few, relative_weights(samples)) {
     expect warnings_of(accumulate(samples, seed, run.few))
       .any(warning => warning is :few_effective_samples(_))
+  }
+}
+
+test "a mean is flagged whenever a few items carry half of it" (run: Run, seed: u32) {
+  samples = run.samples()
+  weights = relative_weights(samples)
+  warnings = warnings_of(accumulate(samples, seed, run.few))
+  for column in 0..width {
+    terms = List.filled_by(samples.size, i => weights[i] * samples[i].measurements[column].abs())
+    if is_carried_by(run.few, terms) {
+      expect warnings.any(warning => warning is :thin_mean(at, _) and at == column)
+    }
   }
 }

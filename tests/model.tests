@@ -4,11 +4,26 @@ import logweights { Estimate, Mean }
 import math
 import ./runs { Run, Sample, accumulate, largest_log_weight, relative_weights, width }
 
+fn plain_effective_samples(terms: [F64]) -> F64 {
+  total = math.exact_sum(terms)
+  if total == 0.0 {
+    0.0
+  } else {
+    1.0 / math.exact_sum(terms.map(term => (term / total).powi(2)))
+  }
+}
+
 fn plain_mean(weights: [F64], values: [F64]) -> Mean {
   total = math.exact_sum(weights)
   value = math.exact_dot(weights, values) / total
   residuals = List.filled_by(values.size, i => weights[i] * (values[i] - value))
-  Mean { value, error: math.exact_dot(residuals, residuals).sqrt() / total }
+  Mean {
+    value,
+    error: math.exact_dot(residuals, residuals).sqrt() / total,
+    effective_samples: plain_effective_samples(
+      List.filled_by(values.size, i => weights[i] * values[i].abs())
+    ),
+  }
 }
 
 fn plain_estimate(samples: [Sample]) -> Estimate {
@@ -16,7 +31,7 @@ fn plain_estimate(samples: [Sample]) -> Estimate {
   total = math.exact_sum(weights)
   Estimate {
     log_total: largest_log_weight(samples) + total.ln(),
-    effective_samples: total * total / math.exact_dot(weights, weights),
+    effective_samples: plain_effective_samples(weights),
     means: List.filled_by(
       width,
       i => plain_mean(weights, samples.map(sample => sample.measurements[i])),
@@ -39,6 +54,7 @@ fn expect_same(actual: Estimate, expected: Estimate) {
   for i, mean in actual.means {
     expect mean.value.is_near(expected.means[i].value, 1e-12)
     expect mean.error.is_near(expected.means[i].error, 1e-12)
+    expect mean.effective_samples.is_near(expected.means[i].effective_samples, 1e-11)
   }
 }
 
