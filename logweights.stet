@@ -3,9 +3,9 @@
 
 pub module
 
+import ./cascade { Cascade }
 import ./heaviest { Heaviest }
 import ./report
-import ./sums { Sums }
 import ./verdict
 
 pub type Few = heaviest.Few
@@ -48,12 +48,12 @@ pub type Accumulator {
   pub readonly count: Count,
   held: Heaviest,
   // The items that aren't held, apart from those of zero weight.
-  rest: Sums,
+  rest: Cascade,
 }
 
 // Each item will have `width` measurements, and the heaviest `few` items will be held aside.
 pub fn Accumulator.new(width: Size, few: Few = 10) -> Accumulator {
-  Accumulator { width, count: 0, held: Heaviest.new(few), rest: Sums.new(width) }
+  Accumulator { width, count: 0, held: Heaviest.new(few), rest: Cascade.new(width) }
 }
 
 // Adds one item. A log weight of minus infinity is a weight of zero, so that item is only counted.
@@ -88,5 +88,5 @@ pub fn Accumulator.merge(edit self, other: Accumulator) fails Problem {
 // Reports on the items so far, and says whether too few of them dominate. More can be added later.
 pub fn Accumulator.assess(self) -> Verdict fails Problem {
   if @held.items.is_empty() { fail :no_weight }
-  verdict.judge(report.of(@held.items, @rest), @held.few)
+  verdict.judge(report.of(@held.items, @rest.total()), @held.few)
 }

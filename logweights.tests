@@ -151,3 +151,15 @@ test "if every item is held, the capped mean is the unweighted one" {
   report = with_items([(-7.0, 1.0), (900.0, 5.0)]).assess().ignoring_warnings()
   expect report.log_cap == -7.0 and report.capped.means[0].value == 3.0
 }
+
+// One more item moves this mean by less than the gap between floats.
+test "a mean keeps moving late in a long run" {
+  var accumulator = Accumulator.new(1)
+  for i in 0..200_000 {
+    accumulator.add(0.0, [if i < 100_000 { 1e12 } else { 1e12 + 1.0 }])
+  }
+
+  estimate = accumulator.assess().ignoring_warnings().estimate
+  expect estimate.effective_samples == 200_000.0
+  expect estimate.means[0].value.is_near(1e12 + 0.5, 0.01)
+}

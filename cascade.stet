@@ -1,0 +1,51 @@
+// Sums for a run of any length.
+//
+// Late in a long run, one item's effect on a total or a mean is small enough to be rounded away. So
+// items are summed in batches, those in batches of batches, and so on. Rounding errors then grow
+// with the logarithm of the number of items.
+
+import ./sums { Sums }
+
+const batch_size = 128
+
+// A batch that's being filled, and the number of items or smaller batches that it has had.
+type Batch { sums: Sums, parts: Int = 0 }
+
+// Items go into the first batch. When a batch is full, it's emptied into the next.
+pub type Cascade { width: Size, batches: List<Batch> }
+
+pub fn Cascade.new(width: Size) -> Cascade {
+  Cascade { width, batches: [Batch { sums: Sums.new(width) }] }
+}
+
+// The log weight and the measurements have to be finite.
+pub fn Cascade.add(edit self, log_weight: F64, measurements: [F64]) {
+  @batches[0].sums.add(log_weight, measurements)
+  @count_part()
+}
+
+pub fn Cascade.merge(edit self, other: Cascade) {
+  @batches[0].sums.merge(other.total())
+  @count_part()
+}
+
+pub fn Cascade.total(self) -> Sums {
+  var total = Sums.new(@width)
+  for batch in @batches { total.merge(batch.sums) }
+  total
+}
+
+// Records that the first batch has one more part, and passes on each batch that this fills.
+fn Cascade.count_part(edit self) {
+  for level in 0..@batches.size {
+    @batches[level].parts += 1
+    if @batches[level].parts < batch_size { return }
+
+    full = replace(edit @batches[level], Batch { sums: Sums.new(@width) })
+    if level + 1 == @batches.size {
+      @batches.push(Batch { sums: full.sums, parts: 1 })
+    } else {
+      @batches[level + 1].sums.merge(full.sums)
+    }
+  }
+}
