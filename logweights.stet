@@ -53,11 +53,20 @@ pub type Accumulator {
 
 // Each item will have `width` measurements, and the heaviest `few` items will be held aside.
 pub fn Accumulator.new(width: Size, few: Few = 10) -> Accumulator {
+  claim result.count == 0 and result.width == width and result.held.few == few
+
   Accumulator { width, count: 0, held: Heaviest.new(few), rest: Cascade.new(width) }
 }
 
 // Adds one item. A log weight of minus infinity is a weight of zero, so that item is only counted.
 pub fn Accumulator.add(edit self, log_weight: F64, measurements: [F64]) fails Problem {
+  spec is_valid = (log_weight.is_finite() or log_weight == -F64.infinity())
+    and measurements.size == old @width
+    and measurements.all(x => x.is_finite())
+
+  claim succeeds == (is_valid and old @count < Int.max_value())
+  claim if succeeds { @count == old @count + 1 } else { identical(self, old self) }
+
   if log_weight.is_nan() or log_weight == F64.infinity() { fail :bad_log_weight }
   if measurements.size != @width { fail :wrong_width(@width) }
   if measurements.find_where(x => not x.is_finite()) is some(at) { fail :bad_measurement(at) }
@@ -73,6 +82,11 @@ pub fn Accumulator.add(edit self, log_weight: F64, measurements: [F64]) fails Pr
 
 // Adds all of the other accumulator's items, as when runs were made side by side.
 pub fn Accumulator.merge(edit self, other: Accumulator) fails Problem {
+  spec is_alike = other.width == old @width and other.held.few == old @held.few
+
+  claim succeeds == (is_alike and old @count + other.count <= Int.max_value())
+  claim if succeeds { @count == old @count + other.count } else { identical(self, old self) }
+
   if other.width != @width { fail :wrong_width(@width) }
   if other.held.few != @held.few { fail :wrong_few(@held.few) }
   @count = @count.checked_add(other.count) else fail :too_many_items

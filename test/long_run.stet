@@ -6,7 +6,7 @@ import logweights { Accumulator }
 const items = 10_000_000
 const log_range = 20.0
 
-type Inaccurate { what: Text, actual: F64, expected: F64 }
+data Inaccurate { what: Text, actual: F64, expected: F64 }
 
 fn check(what: Str, actual: F64, expected: F64) {
   if not actual.is_near(expected, 1e-13 * expected.abs()) {
