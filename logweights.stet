@@ -4,7 +4,7 @@
 pub module
 
 import ./cascade { Cascade }
-import ./heaviest { Heaviest }
+import ./heaviest { Heaviest, are_heaviest, is_heaviest_first }
 import ./report
 import ./verdict
 
@@ -49,11 +49,15 @@ pub type Accumulator {
   held: Heaviest,
   // The items that aren't held, apart from those of zero weight.
   rest: Cascade,
+  // Every item that has been added with a weight above zero. This is never stored.
+  weighted: ProofOnly<List<Item>> = proof_only([]),
 }
+  claim are_heaviest(@held.items, @held.few, @weighted)
 
 // Each item will have `width` measurements, and the heaviest `few` items will be held aside.
 pub fn Accumulator.new(width: Size, few: Few = 10) -> Accumulator {
   claim result.count == 0 and result.width == width and result.held.few == few
+  claim result.weighted.size == 0
 
   Accumulator { width, count: 0, held: Heaviest.new(few), rest: Cascade.new(width) }
 }
@@ -66,6 +70,11 @@ pub fn Accumulator.add(edit self, log_weight: F64, measurements: [F64]) fails Pr
 
   claim succeeds == (is_valid and old @count < Int.max_value())
   claim if succeeds { @count == old @count + 1 } else { identical(self, old self) }
+  claim if succeeds and log_weight.is_finite() {
+    identical(@weighted, old @weighted + [Item { log_weight, measurements }])
+  } else {
+    identical(@weighted, old @weighted)
+  }
 
   if log_weight.is_nan() or log_weight == F64.infinity() { fail :bad_log_weight }
   if measurements.size != @width { fail :wrong_width(@width) }
@@ -73,6 +82,7 @@ pub fn Accumulator.add(edit self, log_weight: F64, measurements: [F64]) fails Pr
   @count = @count.checked_add(1) else fail :too_many_items
 
   if log_weight == -F64.infinity() { return }
+  @weighted = proof_only(@weighted + [Item { log_weight, measurements }])
   if not @held.would_keep(log_weight, measurements) {
     @rest.add(log_weight, measurements)
   } else if @held.offer(Item { log_weight, measurements }) is some(displaced) {
@@ -86,13 +96,18 @@ pub fn Accumulator.merge(edit self, other: Accumulator) fails Problem {
 
   claim succeeds == (is_alike and old @count + other.count <= Int.max_value())
   claim if succeeds { @count == old @count + other.count } else { identical(self, old self) }
+  claim if succeeds { identical(@weighted, old @weighted + other.weighted) }
 
   if other.width != @width { fail :wrong_width(@width) }
   if other.held.few != @held.few { fail :wrong_few(@held.few) }
   @count = @count.checked_add(other.count) else fail :too_many_items
 
+  @weighted = proof_only(@weighted + other.weighted)
   @rest.merge(other.rest)
-  for item in other.held.items {
+  for at, item in other.held.items {
+    invariant @held.few == old @held.few
+    invariant are_heaviest(@held.items, @held.few, old @weighted + other.held.items[..at])
+
     if @held.offer(item) is some(displaced) {
       @rest.add(displaced.log_weight, displaced.measurements)
     }
@@ -101,6 +116,12 @@ pub fn Accumulator.merge(edit self, other: Accumulator) fails Problem {
 
 // Reports on the items so far, and says whether too few of them dominate. More can be added later.
 pub fn Accumulator.assess(self) -> Verdict fails Problem {
+  claim fails == (@weighted.size == 0)
+  claim if succeeds {
+    are_heaviest(result.report().heaviest, @held.few, @weighted)
+      and is_heaviest_first(result.report().heaviest)
+  }
+
   if @held.items.is_empty() { fail :no_weight }
   verdict.judge(report.of(@held.items, @rest.total()), @held.few)
 }

@@ -20,6 +20,11 @@ fn mean_of(pairs: [(F64, F64)]) -> Mean {
 
 fn is_close(actual: F64, expected: F64) -> Bool { actual.is_near(expected, 1e-12 * expected.abs()) }
 
+fn expect_unchanged(after: Accumulator, before: Accumulator) {
+  expect after.width == before.width and after.count == before.count
+  expect after.held == before.held and after.rest == before.rest
+}
+
 test "weights of 1, 3 and 4 total 8, at any scale" {
   shift = each(0.0, 5000.0, -5000.0)
   estimate = with_weights([1.0, 3.0, 4.0].map(weight => weight.ln() + shift))
@@ -59,7 +64,7 @@ test "a bad item is refused, and changes nothing" {
 
   bad = each(F64.nan(), F64.infinity(), -F64.infinity())
   expect accumulator.add(each(0.0, zero_weight), [0.0, bad]) fails :bad_measurement(1)
-  expect accumulator == before
+  expect_unchanged(accumulator, before)
 }
 
 test "a mean and its error match a calculation by hand, at any scale" {
@@ -104,7 +109,7 @@ test "accumulators of different shapes aren't merged" {
   var accumulator = with_items([(0.0, 1.0)])
   expect accumulator.merge(with_weights([0.0])) fails :wrong_width(1)
   expect accumulator.merge(with_items([(0.0, 1.0)], few: 3)) fails :wrong_few(10)
-  expect accumulator == with_items([(0.0, 1.0)])
+  expect_unchanged(accumulator, with_items([(0.0, 1.0)]))
 }
 
 test "the count is exact up to the largest Int, and more items are refused" {
@@ -118,7 +123,7 @@ test "the count is exact up to the largest Int, and more items are refused" {
   expect accumulator.count == Int.max_value()
   expect accumulator.add(0.0, [1.0]) fails :too_many_items
   expect accumulator.merge(with_items([(0.0, 1.0)])) fails :too_many_items
-  expect accumulator == before
+  expect_unchanged(accumulator, before)
   expect is_close(accumulator.assess().ignoring_warnings().estimate.log_total, 63.0 * F64(2).ln())
 }
 

@@ -36,6 +36,8 @@ pub data Report {
 
 // `held` is the heaviest items, of which there's at least one, and `rest` sums up all the others.
 pub fn of(held: [Item], rest: Sums) -> Report {
+  claim identical(result.heaviest, held)
+
   var all = Sums.new(rest.columns.size)
   for item in reverse held { all.add(item.log_weight, item.measurements) }
   heaviest_share = weights.mix(all.weights, rest.weights).a.share.value()

@@ -28,11 +28,19 @@ pub fn Verdict.ignoring_warnings(take self) -> Report {
   }
 }
 
+pub spec fn Verdict.report(self) -> Report {
+  match self {
+    :balanced(report) | :dominated(report, _) => report
+  }
+}
+
 // If `few` items carry half of a sum, it has at most 4 * few effective samples. Asking for a
 // quarter more than that means that rounding can't let such a sum through.
 fn is_too_few(effective_samples: F64, few: Few) -> Bool { effective_samples < 5.0 * F64(few) }
 
 pub fn judge(take report: Report, few: Few) -> Verdict {
+  claim identical(result.report(), old report)
+
   var warnings = List<Warning>()
   if report.heaviest_share >= 0.5 { warnings.push(:heaviest_items(report.heaviest_share)) }
 
