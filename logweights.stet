@@ -122,6 +122,10 @@ pub fn Accumulator.assess(self) -> Verdict fails Problem {
       and is_heaviest_first(result.report().heaviest)
   }
 
+  claim if succeeds {
+    (result is :balanced(_)) == verdict.is_well_spread(result.report(), @held.few)
+  }
+
   if @held.items.is_empty() { fail :no_weight }
   verdict.judge(report.of(@held.items, @rest.total()), @held.few)
 }

@@ -40,6 +40,8 @@ fn is_too_few(effective_samples: F64, few: Few) -> Bool { effective_samples < 5.
 
 pub fn judge(take report: Report, few: Few) -> Verdict {
   claim identical(result.report(), old report)
+  claim (result is :balanced(_)) == is_well_spread(old report, few)
+  claim if result is :dominated(_, warnings) { warnings.size > 0 }
 
   var warnings = List<Warning>()
   if report.heaviest_share >= 0.5 { warnings.push(:heaviest_items(report.heaviest_share)) }
@@ -49,9 +51,27 @@ pub fn judge(take report: Report, few: Few) -> Verdict {
 
   // The weights can be even, and a mean still come from a few items with large measurements.
   for at, mean in report.estimate.means {
+    invariant warnings.is_empty()
+      == (report.heaviest_share < 0.5
+        and is_enough(samples, few)
+        and every i in 0..at { is_mean_well_spread(report, i, few) })
+
     fewest = min(mean.effective_samples, report.capped.means[at].effective_samples)
     if is_too_few(fewest, few) { warnings.push(:thin_mean(at, fewest)) }
   }
 
   if warnings.is_empty() { :balanced(report) } else { :dominated(report, warnings) }
 }
+
+pub spec fn is_well_spread(report: Report, few: Few) -> Bool {
+  report.heaviest_share < 0.5
+    and is_enough(report.estimate.effective_samples, few)
+    and every at in 0..report.estimate.means.size { is_mean_well_spread(report, at, few) }
+}
+
+spec fn is_mean_well_spread(report: Report, at: Int, few: Few) -> Bool {
+  (report.estimate.means.get(at) is some(plain) and is_enough(plain.effective_samples, few))
+    and (report.capped.means.get(at) is some(capped) and is_enough(capped.effective_samples, few))
+}
+
+spec fn is_enough(effective_samples: F64, few: Few) -> Bool { effective_samples >= 5.0 * F64(few) }

@@ -101,3 +101,16 @@ test "a mean is flagged whenever a few items carry half of it" (run: Run, seed: 
     }
   }
 }
+
+test "under five times `few` items are always flagged, whatever they are" (
+  items: List<(F64, F64)>,
+) {
+  var accumulator = Accumulator.new(1, few: 1 + items.size / 5)
+  for (log_weight, measurement) in items {
+    if log_weight.is_finite() and measurement.is_finite() {
+      accumulator.add(log_weight, [measurement])
+    }
+  }
+
+  if accumulator.count > 0 { expect accumulator.assess() is :dominated(_, _) }
+}
