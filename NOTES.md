@@ -1,7 +1,8 @@
 # Notes
 
 ## Open questions
-- SPEC.md doesn't say how few items are too few. Here it's 10, which the caller can change, and they dominate when they carry half of the weight. A result with under 50 effective samples is flagged too.
+- SPEC.md doesn't say how few items are too few. Here it's `few`, which is 10 unless the caller changes it, and they dominate when they carry half of the weight or half of a mean. Anything with under `5 * few` effective samples is flagged too.
+- It doesn't say whether a measurement that's always zero is dominated. Here it's flagged, since "0 ± 0" for an event that no item saw would mislead.
 - It doesn't say where the heaviest weights are capped. Here it's at the heaviest weight that isn't held aside.
 
 ## Rules that must always hold
@@ -12,3 +13,10 @@
 5. A result that's dominated by too few items is always flagged.
 6. The total, the means and their errors are what exact arithmetic would give, apart from rounding.
 7. An item or a merge that's refused changes nothing.
+
+## Other rules
+- Of items that weigh the same, those with the larger measurements are held, comparing from the first measurement on.
+- An item of zero weight is never held, and its measurements still have to be finite.
+- If every item with any weight is held, the cap is the lightest of them, so the capped means are unweighted.
+- If a measurement's weighted terms average about 1e-308 or less in size, a float can no longer compare them, so its mean has 0 effective samples and is flagged.
+- Every warning that applies is given, in the order of README.md's table.
