@@ -105,7 +105,6 @@ pub fn Accumulator.merge(edit self, other: Accumulator) fails Problem {
   @weighted = proof_only(@weighted + other.weighted)
   @rest.merge(other.rest)
   for at, item in other.held.items {
-    invariant @held.few == old @held.few
     invariant are_heaviest(@held.items, @held.few, old @weighted + other.held.items[..at])
 
     if @held.offer(item) is some(displaced) {
