@@ -157,14 +157,32 @@ test "if every item is held, the capped mean is the unweighted one" {
   expect report.log_cap == -7.0 and report.capped.means[0].value == 3.0
 }
 
-// One more item moves this mean by less than the gap between floats.
+const long_run = 200_000
+
+// Late in this run, one more item moves the mean by less than the gap between floats.
+fn drifting(i: Int) -> F64 {
+  if i < long_run / 2 { 1e12 } else { 1e12 + 1.0 }
+}
+
+fn expect_drifted(estimate: Estimate) {
+  expect estimate.effective_samples == F64(long_run)
+  expect estimate.means[0].value.is_near(1e12 + 0.5, 0.01)
+  expect estimate.means[0].error.is_near(0.5 / F64(long_run).sqrt(), 1e-5)
+}
+
 test "a mean keeps moving late in a long run" {
   var accumulator = Accumulator.new(1)
-  for i in 0..200_000 {
-    accumulator.add(0.0, [if i < 100_000 { 1e12 } else { 1e12 + 1.0 }])
-  }
+  for i in 0..long_run { accumulator.add(0.0, [drifting(i)]) }
+  expect_drifted(accumulator.assess().ignoring_warnings().estimate)
+}
 
-  estimate = accumulator.assess().ignoring_warnings().estimate
-  expect estimate.effective_samples == 200_000.0
-  expect estimate.means[0].value.is_near(1e12 + 0.5, 0.01)
+// One of the two items is held, and the other is in the sums.
+fn drifting_pair(start: Int) -> Accumulator {
+  with_items([(0.0, drifting(start)), (0.0, drifting(start + 1))], few: 1)
+}
+
+test "a mean keeps moving late in a long run of merges" {
+  var all = Accumulator.new(1, few: 1)
+  for start in 0..long_run by 2 { all.merge(drifting_pair(start)) }
+  expect_drifted(all.assess().ignoring_warnings().estimate)
 }

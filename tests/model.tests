@@ -1,7 +1,8 @@
 // Compares the package with the textbook formulas, worked out from a list of all the items.
 
-import logweights { Estimate, Mean }
+import logweights { Accumulator, Estimate, Mean }
 import math
+import random
 import ./runs { Run, Sample, accumulate, largest_log_weight, relative_weights, width }
 
 fn plain_effective_samples(terms: [F64]) -> F64 {
@@ -47,14 +48,14 @@ fn ranked(samples: [Sample]) -> List<Sample> {
     .reversed()
 }
 
-fn expect_same(actual: Estimate, expected: Estimate) {
+fn expect_same(actual: Estimate, expected: Estimate, samples_tolerance: F64 = 1e-11) {
   expect actual.log_total.is_near(expected.log_total, 1e-12)
-  expect actual.effective_samples.is_near(expected.effective_samples, 1e-11)
+  expect actual.effective_samples.is_near(expected.effective_samples, samples_tolerance)
   expect actual.means.size == width
   for i, mean in actual.means {
     expect mean.value.is_near(expected.means[i].value, 1e-12)
     expect mean.error.is_near(expected.means[i].error, 1e-12)
-    expect mean.effective_samples.is_near(expected.means[i].effective_samples, 1e-11)
+    expect mean.effective_samples.is_near(expected.means[i].effective_samples, samples_tolerance)
   }
 }
 
@@ -88,4 +89,47 @@ test "the capped estimate is the textbook one for the capped weights" (run: Run,
   report = accumulate(run.samples(), seed, run.few).assess().ignoring_warnings()
   expect report.log_cap == log_cap
   expect_same(report.capped, plain_estimate(capped))
+}
+
+// The sums are kept in batches of 128, so a third level of them begins at 16,384 items.
+test "large runs give the textbook estimate when they're merged, and can then be added to" {
+  sizes = [each(0, 137, 16_393, 16_394), each(138, 16_393, 16_394, 33_000), 300]
+  var rng = random.new(7), samples = List<Sample>()
+  var all = Accumulator.new(width), other = Accumulator.new(width)
+  for stage, size in sizes {
+    if stage == 2 { all.merge(other) }
+    edit accumulator = if stage == 1 { other } else { all }
+    for _ in 0..size {
+      measurements: List<F64> = [rng.normal(), 100.0 + rng.normal(), F64(stage)]
+      log_weight = rng.normal()
+      accumulator.add(log_weight, measurements)
+      samples.push(Sample { log_weight, measurements })
+    }
+  }
+
+  expect all.count == samples.size
+  estimate = all.assess().ignoring_warnings().estimate
+  expect_same(estimate, plain_estimate(samples), samples_tolerance: 1e-13 * F64(samples.size))
+}
+
+// Doubling reaches sizes that adding never could.
+test "a run that's merged with itself keeps its means, at any size" (run: Run, seed: u32) {
+  var accumulator = accumulate(run.samples(), seed, run.few), copies = 1.0
+  once = plain_estimate(run.samples())
+  for _ in 0..54 {
+    accumulator.merge(copy accumulator)
+    copies *= 2.0
+    estimate = accumulator.assess().ignoring_warnings().estimate
+    per_copy = Estimate {
+      log_total: estimate.log_total - copies.ln(),
+      effective_samples: estimate.effective_samples / copies,
+      means: estimate.means.map(mean => Mean {
+        value: mean.value,
+        error: mean.error * copies.sqrt(),
+        effective_samples: mean.effective_samples / copies,
+      }),
+    }
+
+    expect_same(per_copy, once)
+  }
 }
