@@ -21,12 +21,23 @@ pub fn Cascade.new(width: Size) -> Cascade {
 // The log weight and the measurements have to be finite.
 pub fn Cascade.add(edit self, log_weight: F64, measurements: [F64]) {
   @batches[0].sums.add(log_weight, measurements)
-  @count_part()
+  @batches[0].parts += 1
+  if @batches[0].parts >= batch_size { @carry() }
 }
 
+// Each batch joins the one of its own level. If a large run went into the first batch as one part,
+// the small parts beside it would be rounded away, and that would add up over many merges.
 pub fn Cascade.merge(edit self, other: Cascade) {
-  @batches[0].sums.merge(other.total())
-  @count_part()
+  for level, batch in other.batches {
+    if level == @batches.size {
+      @batches.push(batch)
+    } else {
+      @batches[level].sums.merge(batch.sums)
+      @batches[level].parts += batch.parts
+    }
+  }
+
+  @carry()
 }
 
 pub fn Cascade.total(self) -> Sums {
@@ -35,17 +46,17 @@ pub fn Cascade.total(self) -> Sums {
   total
 }
 
-// Records that the first batch has one more part, and passes on each batch that this fills.
-fn Cascade.count_part(edit self) {
+// Empties each full batch into the next.
+fn Cascade.carry(edit self) {
   for level in 0..@batches.size {
-    @batches[level].parts += 1
-    if @batches[level].parts < batch_size { return }
+    if @batches[level].parts < batch_size { continue }
 
     full = replace(edit @batches[level], Batch { sums: Sums.new(@width) })
     if level + 1 == @batches.size {
       @batches.push(Batch { sums: full.sums, parts: 1 })
     } else {
       @batches[level + 1].sums.merge(full.sums)
+      @batches[level + 1].parts += 1
     }
   }
 }

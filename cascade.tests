@@ -24,3 +24,13 @@ test "a mean keeps moving when many small runs are merged into a large one" {
   for i in 0..long_run { all.merge(drifting(i)) }
   expect_drifted(all)
 }
+
+test "a mean keeps moving when a large run is merged into many small ones in turn" {
+  var all = Cascade.new(1)
+  for i in 0..long_run {
+    earlier = replace(edit all, drifting(i))
+    all.merge(earlier)
+  }
+
+  expect_drifted(all)
+}

@@ -181,8 +181,14 @@ fn drifting_pair(start: Int) -> Accumulator {
   with_items([(0.0, drifting(start)), (0.0, drifting(start + 1))], few: 1)
 }
 
-test "a mean keeps moving late in a long run of merges" {
+test "a mean keeps moving late in a long run of merges, whichever side is merged into" {
+  is_into_newest = each(false, true)
   var all = Accumulator.new(1, few: 1)
-  for start in 0..long_run by 2 { all.merge(drifting_pair(start)) }
+  for start in 0..long_run by 2 {
+    var other = drifting_pair(start)
+    if is_into_newest { swap(edit all, edit other) }
+    all.merge(other)
+  }
+
   expect_drifted(all.assess().ignoring_warnings().estimate)
 }

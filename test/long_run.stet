@@ -4,6 +4,7 @@
 import logweights { Accumulator }
 
 const items = 10_000_000
+const items_per_run = 25
 const log_range = 20.0
 
 data Inaccurate { what: Text, actual: F64, expected: F64 }
@@ -14,15 +15,33 @@ fn check(what: Str, actual: F64, expected: F64) {
   }
 }
 
+// Whether the items go into one accumulator, or into short runs that are merged. In that case, each
+// run is merged into the total so far, or the total into the run.
+type Route = direct | into_total | into_run
+
+fn accumulate(route: Route, item_at: fn(Int) -> (F64, F64)) -> Accumulator {
+  var total = Accumulator.new(1), run = Accumulator.new(1)
+  for i in 0..items {
+    (log_weight, measurement) = item_at(i)
+    run.add(log_weight, [measurement])
+    if route != :direct and run.count == items_per_run {
+      if route == :into_run { swap(edit total, edit run) }
+      total.merge(replace(edit run, Accumulator.new(1)))
+    }
+  }
+
+  total.merge(run)
+  total
+}
+
 // The log weights rise or fall in equal steps, so the weights are a geometric series. If they rise,
 // each item displaces a held one, and rescales the sums.
-fn check_series(is_rising: Bool) {
+fn check_series(route: Route, is_rising: Bool) {
   step = log_range / F64(items)
-  var accumulator = Accumulator.new(1)
-  for i in 0..items {
+  accumulator = accumulate(route, i => {
     rank = if is_rising { items - 1 - i } else { i }
-    accumulator.add(-F64(rank) * step, [F64(rank)])
-  }
+    (-F64(rank) * step, F64(rank))
+  })
 
   total = (-log_range).expm1() / (-step).expm1()
   squares = (-2.0 * log_range).expm1() / (-2.0 * step).expm1()
@@ -35,6 +54,8 @@ fn check_series(is_rising: Bool) {
 }
 
 fn main() {
-  check_series(is_rising: true)
-  check_series(is_rising: false)
+  for route in Route.all {
+    check_series(route, is_rising: true)
+    check_series(route, is_rising: false)
+  }
 }
