@@ -192,3 +192,11 @@ test "a mean keeps moving late in a long run of merges, whichever side is merged
 
   expect_drifted(all.assess().ignoring_warnings().estimate)
 }
+
+test "a mean keeps moving when a long run's items are all held" {
+  var accumulator = Accumulator.new(1, few: long_run)
+  for i in reverse 0..long_run { accumulator.add(0.0, [drifting(i)]) }
+  report = accumulator.assess().ignoring_warnings()
+  expect_drifted(report.estimate)
+  expect_drifted(report.capped)
+}

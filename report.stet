@@ -1,5 +1,6 @@
 // What an accumulator says about its items.
 
+import ./cascade { Cascade }
 import ./heaviest { Finite, Item }
 import ./sums { Sums }
 import ./weights
@@ -38,14 +39,12 @@ pub data Report {
 pub fn of(held: [Item], rest: Sums) -> Report {
   claim identical(result.heaviest, held)
 
-  var all = Sums.new(rest.columns.size)
-  for item in reverse held { all.add(item.log_weight, item.measurements) }
+  var all = sums_of(held, rest.columns.size, log_cap: F64.infinity())
   heaviest_share = weights.mix(all.weights, rest.weights).a.share.value()
   all.merge(rest)
 
   log_cap = log_cap_of(held, rest)
-  var capped = Sums.new(rest.columns.size)
-  for item in held { capped.add(log_cap, item.measurements) }
+  var capped = sums_of(held, rest.columns.size, log_cap)
   capped.merge(rest)
 
   Report {
@@ -55,6 +54,16 @@ pub fn of(held: [Item], rest: Sums) -> Report {
     heaviest: held,
     heaviest_share,
   }
+}
+
+// The caller chooses how many items are held, so these need batches as much as the rest do.
+fn sums_of(held: [Item], width: Size, log_cap: F64) -> Sums {
+  var cascade = Cascade.new(width)
+  for item in reverse held {
+    cascade.add(min(item.log_weight, log_cap), item.measurements)
+  }
+
+  cascade.total()
 }
 
 // The cap is the heaviest weight that isn't held. If every item is held, it's the lightest of them.
