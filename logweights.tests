@@ -142,6 +142,14 @@ test "of items that weigh the same, those with the larger measurements are held"
     == [5.0, 3.0]
 }
 
+test "a later measurement breaks a tie only if the earlier ones are equal" {
+  rows = [[1.0, 2.0, 3.0], [1.0, 2.0, 4.0], [1.0, 1.0, 9.0], [0.0, 9.0, 9.0]]
+  first = each(0..4)
+  var accumulator = Accumulator.new(3, few: 1)
+  for i in 0..4 { accumulator.add(0.0, rows[(first + i) % 4]) }
+  expect accumulator.assess().ignoring_warnings().heaviest[0].measurements == [1.0, 2.0, 4.0]
+}
+
 test "capping brings back the items that a giant had drowned out" {
   report =
     with_items([(0.0, 1.0), (1e300, 90.0), (F64(2).ln(), 2.0)], few: 1).assess().ignoring_warnings()

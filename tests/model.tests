@@ -1,9 +1,9 @@
 // Compares the package with the textbook formulas, worked out from a list of all the items.
 
-import logweights { Accumulator, Estimate, Mean }
+import logweights { Accumulator, Estimate, Mean, Report }
 import math
 import random
-import ./runs { Run, Sample, accumulate, largest_log_weight, relative_weights, width }
+import ./runs { Few, Run, Sample, accumulate, largest_log_weight, relative_weights, width }
 
 fn plain_effective_samples(terms: [F64]) -> F64 {
   total = math.exact_sum(terms)
@@ -44,8 +44,22 @@ fn plain_estimate(samples: [Sample]) -> Estimate {
 fn ranked(samples: [Sample]) -> List<Sample> {
   samples
     .filter(sample => sample.log_weight.is_finite())
-    .sorted_by(sample => (sample.log_weight, sample.measurements[0], sample.measurements[1]))
+    .sorted_by(
+      sample => (
+        sample.log_weight,
+        sample.measurements[0],
+        sample.measurements[1],
+        sample.measurements[2],
+      )
+    )
     .reversed()
+}
+
+fn held_in(report: Report) -> List<Sample> {
+  report.heaviest.map(item => Sample {
+    log_weight: item.log_weight,
+    measurements: item.measurements,
+  })
 }
 
 fn expect_same(actual: Estimate, expected: Estimate, samples_tolerance: F64 = 1e-11) {
@@ -69,16 +83,28 @@ test "merged pieces give the textbook estimate" (run: Run, seed: u32) {
 test "merged pieces hold exactly the heaviest items" (run: Run, seed: u32) {
   samples = ranked(run.samples())
   report = accumulate(run.samples(), seed, run.few).assess().ignoring_warnings()
-  held = report.heaviest.map(item => Sample {
-    log_weight: item.log_weight,
-    measurements: item.measurements,
-  })
-
-  expect held == samples.first_items(run.few)
+  expect held_in(report) == samples.first_items(run.few)
 
   weights = relative_weights(samples)
   share = math.exact_sum(weights.first_items(run.few)) / math.exact_sum(weights)
   expect report.heaviest_share.is_near(share, 1e-13)
+}
+
+// With so few values, items often agree in their weight and in some or all of their measurements.
+test "ties are broken by each measurement in turn, however the items are merged" (
+  seed: u32,
+  size: u8,
+  few: Few,
+) {
+  var rng = random.new(seed)
+  samples = List.filled_by(1 + Int(size), _ => Sample {
+    log_weight: F64(rng.below(2)),
+    measurements: List.filled_by(width, _ => F64(rng.below(3) - 1)),
+  })
+
+  report = accumulate(samples, seed, few).assess().ignoring_warnings()
+  expect held_in(report) == ranked(samples).first_items(few)
+  expect_same(report.estimate, plain_estimate(samples))
 }
 
 test "the capped estimate is the textbook one for the capped weights" (run: Run, seed: u32) {
