@@ -67,6 +67,18 @@ test "a bad item is refused, and changes nothing" {
   expect_unchanged(accumulator, before)
 }
 
+fn message_for(problem: Problem) -> Text { "{problem}" }
+
+test message_for {
+  :bad_log_weight     => "a log weight has to be finite, or minus infinity for a weight of zero"
+  :bad_measurement(2) => "measurement 2 isn't finite"
+  :wrong_width(1)     => "each item needs 1 measurement"
+  :wrong_width(3)     => "each item needs 3 measurements"
+  :wrong_few(10)      => "an accumulator that's merged has to hold 10 aside, as this one does"
+  :too_many_items     => "the number of items doesn't fit in an Int"
+  :no_weight          => "no item has a weight above zero"
+}
+
 test "a mean and its error match a calculation by hand, at any scale" {
   unit = each(1.0, 1e300, 1e-300)
   mean = mean_of([(0.0, 2.0 * unit), (F64(3).ln(), 6.0 * unit), (F64(4).ln(), -1.0 * unit)])

@@ -73,7 +73,38 @@ test "a mean that's dominated only once it's capped is flagged" {
   add_copies(edit accumulator, 10, F64(10).ln(), [0.1])
   add_copies(edit accumulator, 45, 0.0, [1.0])
   expect accumulator.assess().ignoring_warnings().estimate.means[0].effective_samples > 54.0
-  expect warnings_of(accumulator) is [:thin_mean(0, _)]
+  expect warnings_of(accumulator) is [:thin_mean(0, samples)]
+    and samples.is_near(46.0 * 46.0 / 45.1, 1e-12)
+}
+
+test "a mean that's dominated only until it's capped is flagged" {
+  var accumulator = Accumulator.new(1)
+  add_copies(edit accumulator, 1000, 0.0, [0.0])
+  add_copies(edit accumulator, 1, F64(10).ln(), [1.0])
+  add_copies(edit accumulator, 60, 0.0, [1.0])
+  expect accumulator.assess().ignoring_warnings().capped.means[0].effective_samples > 60.0
+  expect warnings_of(accumulator) is [:thin_mean(0, samples)]
+    and samples.is_near(70.0 * 70.0 / 160.0, 1e-12)
+}
+
+test "every warning that applies is given, in order" {
+  var accumulator = Accumulator.new(3, few: 1)
+  add_copies(edit accumulator, 1, F64(30).ln(), [1.0, 0.0, 0.0])
+  add_copies(edit accumulator, 10, 0.0, [0.0, 1.0, 0.0])
+  expect warnings_of(accumulator).map(warning => "{warning}") == [
+    "the heaviest items carry 75.0% of the weight",
+    "the weights amount to only 1.8 samples",
+    "mean 0 rests on only 1.0 samples",
+    "mean 2 rests on only 0.0 samples",
+  ]
+}
+
+test "a mean whose terms are too small for a float to compare is flagged" {
+  var tiny = Accumulator.new(1), small = Accumulator.new(1)
+  add_copies(edit tiny, 100, 0.0, [1e-308])
+  add_copies(edit small, 100, 0.0, [1e-307])
+  expect warnings_of(tiny) == [:thin_mean(0, 0.0)]
+  expect warnings_of(small).is_empty()
 }
 
 // Whether some `few` of the amounts make up half of their sum.
