@@ -18,5 +18,5 @@
 - Of items that weigh the same, those with the larger measurements are held, comparing from the first measurement on.
 - An item of zero weight is never held, and its measurements still have to be finite.
 - If every item with any weight is held, the cap is the lightest of them, so the capped means are unweighted.
-- If a measurement's weighted terms average about 1e-308 or less in size, a float can no longer compare them, so its mean has 0 effective samples and is flagged.
+- If a measurement's weighted terms are so small that √(Σw²x² / Σw²) is under about 4.5e-308, a float can no longer compare them, so its mean has 0 effective samples and is flagged.
 - Every warning that applies is given, in the order of README.md's table.

@@ -1,0 +1,125 @@
+// Compares the package with the textbook formulas on weights and measurements that span the whole
+// range of floats. The formulas are worked out on logarithms here, so that no term is lost.
+
+import logweights { Estimate }
+import math
+import random
+import ./runs { Few, Sample, accumulate, width }
+
+// A logarithm near 2,000 is only good to about 1e-13, and the formulas add a few of them.
+const tolerance = 1e-11
+
+// Floats not far below this have lost some of their digits.
+const smallest_exact = 1e-307
+
+// The log weights lie around a few levels. A measurement is either of any size at all, or of one
+// that makes up for its item's weight, so that light items matter as much as heavy ones.
+fn wide_samples(seed: u32, size: Size) -> List<Sample> {
+  var rng = random.new(seed)
+  depths = List.filled_by(1 + rng.below(3), _ => 1400.0 * rng.float())
+  log_size = 1400.0 * rng.float() - 700.0
+  List.filled_by(size, i => {
+    depth = (if i == 0 { 0.0 } else { depths[rng.below(depths.size)] }) + rng.float()
+    log_sizes = [1409.0 * rng.float() - 700.0, min(log_size + depth, 709.0), log_size]
+    Sample {
+      log_weight: -depth,
+      measurements: List.filled_by(
+        width,
+        column => F64(rng.below(3) - 1) * log_sizes[column].exp(),
+      ),
+    }
+  })
+}
+
+// Returns the logarithm of the sum of the numbers that have these logarithms, each raised to a
+// power.
+fn log_sum(logs: [F64], power: F64 = 1.0) -> F64 {
+  largest = logs.max() else panic("a run has an item")
+  if largest == -F64.infinity() { return largest }
+  power * largest + math.exact_sum(logs.map(log => (power * (log - largest)).exp())).ln()
+}
+
+fn effective_samples_of(logs: [F64]) -> F64 { (2.0 * log_sum(logs) - log_sum(logs, 2.0)).exp() }
+
+// The logarithms of each item's share of the weight, times the size of a number of its own.
+fn log_terms(samples: [Sample], number: fn(Sample) -> F64) -> List<F64> {
+  log_total = log_sum(samples.map(sample => sample.log_weight))
+  samples.map(sample => sample.log_weight - log_total + number(sample).abs().ln())
+}
+
+fn expect_textbook(estimate: Estimate, samples: [Sample]) {
+  log_weights = samples.map(sample => sample.log_weight)
+  expect estimate.log_total.is_near(log_sum(log_weights), tolerance)
+  expect (estimate.effective_samples / effective_samples_of(log_weights)).is_near(1.0, tolerance)
+
+  for column in 0..width {
+    terms = log_terms(samples, sample => sample.measurements[column])
+    value = log_sum(log_terms(samples, sample => max(sample.measurements[column], 0.0))).exp()
+      - log_sum(log_terms(samples, sample => min(sample.measurements[column], 0.0))).exp()
+    residuals = log_terms(samples, sample => 0.5 * sample.measurements[column] - 0.5 * value)
+
+    // Terms can cancel, so rounding is measured against their size.
+    mean = estimate.means[column]
+    size = log_sum(terms).exp()
+    expect mean.value.is_near(value, tolerance * max(size, smallest_exact))
+    expect mean.error.is_near(
+      2.0 * (0.5 * log_sum(residuals, 2.0)).exp(),
+      tolerance * max(size, smallest_exact),
+    )
+
+    root_mean_square = (0.5 * log_sum(terms, 2.0)).exp() * effective_samples_of(log_weights).sqrt()
+    if root_mean_square < 2.0 * F64.smallest_normal() {
+      expect mean.effective_samples == 0.0
+    } else {
+      expect (mean.effective_samples / effective_samples_of(terms)).is_near(1.0, tolerance)
+    }
+  }
+}
+
+fn expect_both_textbook(seed: u32, size: u8, few: Few) {
+  samples = wide_samples(seed, 1 + Int(size))
+  report = accumulate(samples, seed, few).assess().ignoring_warnings()
+  expect_textbook(report.estimate, samples)
+
+  log_cap = samples.sorted_by(sample => -sample.log_weight)[min(few, Int(size))].log_weight
+  capped = samples.map(sample => Sample { ..sample, log_weight: min(sample.log_weight, log_cap) })
+  expect_textbook(report.capped, capped)
+}
+
+test "both estimates are the textbook ones, across the whole range of floats" (
+  seed: u32,
+  size: u8,
+  few: Few,
+) {
+  expect_both_textbook(seed, size, few)
+}
+
+test "terms can be too small to compare, though their sum isn't" {
+  expect_both_textbook(seed: 1799195453, size: 136, few: 1)
+}
+
+// The share of a sum that's in its largest `few` terms. A sum of zero counts as all in them.
+fn carried_share(logs: [F64], few: Int) -> F64 {
+  if log_sum(logs) == -F64.infinity() { return 1.0 }
+  (log_sum(logs.sorted_by(log => log).last_items(few)) - log_sum(logs)).exp()
+}
+
+test "a mean that a few items carry is flagged, across the whole range of floats" (
+  seed: u32,
+  size: u8,
+  few: Few,
+) {
+  // These extra items even out the weights, so that only a mean can be dominated.
+  samples = wide_samples(seed, 1 + Int(size))
+    + List.filled(10 * few, Sample { log_weight: 0.0, measurements: List.filled(width, 0.0) })
+  warnings = match accumulate(samples, seed, few).assess() {
+    :balanced(_) => []
+    :dominated(_, warnings) => warnings
+  }
+
+  for column in 0..width {
+    if carried_share(log_terms(samples, sample => sample.measurements[column]), few) >= 0.5 {
+      expect warnings.any(warning => warning is :thin_mean(at, _) and at == column)
+    }
+  }
+}
