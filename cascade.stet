@@ -12,7 +12,7 @@ const batch_size = 128
 type Batch { sums: Sums, parts: Int = 0 }
 
 // Items go into the first batch. When a batch is full, it's emptied into the next.
-pub type Cascade { width: Size, batches: List<Batch> }
+pub type Cascade { pub readonly width: Size, batches: List<Batch> }
 
 pub fn Cascade.new(width: Size) -> Cascade {
   Cascade { width, batches: [Batch { sums: Sums.new(width) }] }
@@ -41,6 +41,8 @@ pub fn Cascade.merge(edit self, other: Cascade) {
 }
 
 pub fn Cascade.total(self) -> Sums {
+  claim result.columns.size == @width
+
   var total = Sums.new(@width)
   for batch in @batches { total.merge(batch.sums) }
   total

@@ -53,6 +53,7 @@ pub type Accumulator {
   weighted: ProofOnly<List<Item>> = proof_only([]),
 }
   claim are_heaviest(@held.items, @held.few, @weighted)
+  claim @rest.width == @width
 
 // Each item will have `width` measurements, and the heaviest `few` items will be held aside.
 pub fn Accumulator.new(width: Size, few: Few = 10) -> Accumulator {
@@ -69,12 +70,18 @@ pub fn Accumulator.add(edit self, log_weight: F64, measurements: [F64]) fails Pr
     and measurements.all(x => x.is_finite())
 
   claim succeeds == (is_valid and old @count < Int.max_value())
+  claim @width == old @width and @held.few == old @held.few
   claim if succeeds { @count == old @count + 1 } else { identical(self, old self) }
   claim if succeeds and log_weight.is_finite() {
     identical(@weighted, old @weighted + [Item { log_weight, measurements }])
   } else {
     identical(@weighted, old @weighted)
   }
+
+  // A refusal names something that's really wrong.
+  claim if fails :bad_log_weight { log_weight.is_nan() or log_weight == F64.infinity() }
+  claim if fails :wrong_width(width) { width == @width and measurements.size != width }
+  claim if fails :bad_measurement(at) { measurements.get(at) is some(x) and not x.is_finite() }
 
   if log_weight.is_nan() or log_weight == F64.infinity() { fail :bad_log_weight }
   if measurements.size != @width { fail :wrong_width(@width) }
@@ -95,6 +102,7 @@ pub fn Accumulator.merge(edit self, other: Accumulator) fails Problem {
   spec is_alike = other.width == old @width and other.held.few == old @held.few
 
   claim succeeds == (is_alike and old @count + other.count <= Int.max_value())
+  claim @width == old @width and @held.few == old @held.few
   claim if succeeds { @count == old @count + other.count } else { identical(self, old self) }
   claim if succeeds { identical(@weighted, old @weighted + other.weighted) }
 
@@ -119,6 +127,10 @@ pub fn Accumulator.assess(self) -> Verdict fails Problem {
   claim if succeeds {
     are_heaviest(result.report().heaviest, @held.few, @weighted)
       and is_heaviest_first(result.report().heaviest)
+  }
+
+  claim if succeeds {
+    result.report().estimate.means.size == @width and result.report().capped.means.size == @width
   }
 
   claim if succeeds {

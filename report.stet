@@ -38,6 +38,8 @@ pub data Report {
 // `held` is the heaviest items, of which there's at least one, and `rest` sums up all the others.
 pub fn of(held: [Item], rest: Sums) -> Report {
   claim identical(result.heaviest, held)
+  claim result.estimate.means.size == rest.columns.size
+  claim result.capped.means.size == rest.columns.size
 
   var all = sums_of(held, rest.columns.size, log_cap: F64.infinity())
   heaviest_share = weights.mix(all.weights, rest.weights).a.share.value()
