@@ -4,6 +4,7 @@
 // items are summed in batches, those in batches of batches, and so on. Rounding errors then grow
 // with the logarithm of the number of items.
 
+import ./heaviest { Finite, Item }
 import ./sums { Sums }
 
 const batch_size = 128
@@ -14,12 +15,26 @@ type Batch { sums: Sums, parts: Int = 0 }
 // Items go into the first batch. When a batch is full, it's emptied into the next.
 pub type Cascade { pub readonly width: Size, batches: List<Batch> }
 
+// How many times this item has been summed, in all of the batches.
+pub spec fn Cascade.count_of(self, item: Item) -> Int { count_in(@batches, item) }
+
+spec fn count_in(batches: [Batch], item: Item) -> Int {
+  batches.sum(batch => batch.sums.items.count_of(item))
+}
+
 pub fn Cascade.new(width: Size) -> Cascade {
+  claim every item: Item { result.count_of(item) == 0 }
+
   Cascade { width, batches: [Batch { sums: Sums.new(width) }] }
 }
 
-// The log weight and the measurements have to be finite.
-pub fn Cascade.add(edit self, log_weight: F64, measurements: [F64]) {
+// The measurements have to be finite.
+pub fn Cascade.add(edit self, log_weight: Finite, measurements: [F64]) {
+  claim every item: Item {
+    @count_of(item)
+      == (old self).count_of(item) + Int(identical(item, Item { log_weight, measurements }))
+  }
+
   @batches[0].sums.add(log_weight, measurements)
   @batches[0].parts += 1
   if @batches[0].parts >= batch_size { @carry() }
@@ -28,7 +43,15 @@ pub fn Cascade.add(edit self, log_weight: F64, measurements: [F64]) {
 // Each batch joins the one of its own level. If a large run went into the first batch as one part,
 // the small parts beside it would be rounded away, and that would add up over many merges.
 pub fn Cascade.merge(edit self, other: Cascade) {
+  claim every item: Item {
+    @count_of(item) == (old self).count_of(item) + other.count_of(item)
+  }
+
   for level, batch in other.batches {
+    invariant every item: Item {
+      @count_of(item) == (old self).count_of(item) + count_in(other.batches[..level], item)
+    }
+
     if level == @batches.size {
       @batches.push(batch)
     } else {
@@ -42,15 +65,27 @@ pub fn Cascade.merge(edit self, other: Cascade) {
 
 pub fn Cascade.total(self) -> Sums {
   claim result.columns.size == @width
+  claim every item: Item { result.items.count_of(item) == @count_of(item) }
 
   var total = Sums.new(@width)
-  for batch in @batches { total.merge(batch.sums) }
+  for level, batch in @batches {
+    invariant every item: Item {
+      total.items.count_of(item) == count_in(@batches[..level], item)
+    }
+
+    total.merge(batch.sums)
+  }
+
   total
 }
 
 // Empties each full batch into the next.
 fn Cascade.carry(edit self) {
+  claim every item: Item { @count_of(item) == (old self).count_of(item) }
+
   for level in 0..@batches.size {
+    invariant every item: Item { @count_of(item) == (old self).count_of(item) }
+
     if @batches[level].parts < batch_size { continue }
 
     full = replace(edit @batches[level], Batch { sums: Sums.new(@width) })

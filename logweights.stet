@@ -54,6 +54,10 @@ pub type Accumulator {
 }
   claim are_heaviest(@held.items, @held.few, @weighted)
   claim @rest.width == @width
+  // Each item that has any weight is either held or in the sums, exactly once.
+  claim every item: Item {
+    @held.items.count_of(item) + @rest.count_of(item) == @weighted.count_of(item)
+  }
 
 // Each item will have `width` measurements, and the heaviest `few` items will be held aside.
 pub fn Accumulator.new(width: Size, few: Few = 10) -> Accumulator {
@@ -114,6 +118,10 @@ pub fn Accumulator.merge(edit self, other: Accumulator) fails Problem {
   @rest.merge(other.rest)
   for at, item in other.held.items {
     invariant are_heaviest(@held.items, @held.few, old @weighted + other.held.items[..at])
+    invariant every each: Item {
+      @held.items.count_of(each) + @rest.count_of(each) + other.held.items[at..].count_of(each)
+        == @weighted.count_of(each)
+    }
 
     if @held.offer(item) is some(displaced) {
       @rest.add(displaced.log_weight, displaced.measurements)
@@ -138,5 +146,12 @@ pub fn Accumulator.assess(self) -> Verdict fails Problem {
   }
 
   if @held.items.is_empty() { fail :no_weight }
-  verdict.judge(report.of(@held.items, @rest.total()), @held.few)
+  rest = @rest.total()
+
+  // The report is given each item exactly once.
+  prove every item: Item {
+    @held.items.count_of(item) + rest.items.count_of(item) == @weighted.count_of(item)
+  }
+
+  verdict.judge(report.of(@held.items, rest), @held.few)
 }

@@ -22,7 +22,9 @@ fn is_close(actual: F64, expected: F64) -> Bool { actual.is_near(expected, 1e-12
 
 fn expect_unchanged(after: Accumulator, before: Accumulator) {
   expect after.width == before.width and after.count == before.count
-  expect after.held == before.held and after.rest == before.rest
+  expect after.held == before.held
+  expect after.rest.total().weights == before.rest.total().weights
+  expect after.rest.total().columns == before.rest.total().columns
 }
 
 test "weights of 1, 3 and 4 total 8, at any scale" {

@@ -45,6 +45,11 @@ pub fn of(held: [Item], rest: Sums) -> Report {
   heaviest_share = weights.mix(all.weights, rest.weights).a.share.value()
   all.merge(rest)
 
+  // The estimate rests on each item exactly once.
+  prove every item: Item {
+    all.items.count_of(item) == held.count_of(item) + rest.items.count_of(item)
+  }
+
   log_cap = log_cap_of(held, rest)
   var capped = sums_of(held, rest.columns.size, log_cap)
   capped.merge(rest)
@@ -60,8 +65,16 @@ pub fn of(held: [Item], rest: Sums) -> Report {
 
 // The caller chooses how many items are held, so these need batches as much as the rest do.
 fn sums_of(held: [Item], width: Size, log_cap: F64) -> Sums {
+  claim if log_cap == F64.infinity() {
+    every item: Item { result.items.count_of(item) == held.count_of(item) }
+  }
+
   var cascade = Cascade.new(width)
-  for item in reverse held {
+  for at, item in reverse held {
+    invariant if log_cap == F64.infinity() {
+      every each: Item { cascade.count_of(each) == held[at..].count_of(each) }
+    }
+
     cascade.add(min(item.log_weight, log_cap), item.measurements)
   }
 

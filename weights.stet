@@ -13,7 +13,7 @@ pub fn Weights.single(log_weight: F64) -> Weights {
   Weights { log_largest: log_weight, sum: 1.0, squares: 1.0 }
 }
 
-pub fn Weights.is_empty(self) -> Bool { @sum == 0.0 }
+pub fn Weights.is_empty(self) -> Bool { @log_largest == -F64.infinity() }
 
 pub fn Weights.log_total(self) -> F64 { @log_largest + @sum.ln() }
 
