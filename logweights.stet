@@ -138,6 +138,10 @@ pub fn Accumulator.assess(self) -> Verdict fails Problem {
   }
 
   claim if succeeds {
+    is_cap(result.report().log_cap, result.report().heaviest, @weighted)
+  }
+
+  claim if succeeds {
     result.report().estimate.means.size == @width and result.report().capped.means.size == @width
   }
 
@@ -154,4 +158,18 @@ pub fn Accumulator.assess(self) -> Verdict fails Problem {
   }
 
   verdict.judge(report.of(@held.items, rest), @held.few)
+}
+
+// The cap is the heaviest weight that isn't held. If every item is held, it's the lightest of them.
+spec fn is_cap(log_cap: F64, held: [Item], all: [Item]) -> Bool {
+  if every item: Item { held.count_of(item) == all.count_of(item) } {
+    held.last() is some(lightest) and log_cap == lightest.log_weight
+  } else {
+    (any item: Item {
+      held.count_of(item) < all.count_of(item) and item.log_weight == log_cap
+    })
+      and every item: Item {
+        if held.count_of(item) < all.count_of(item) { item.log_weight <= log_cap }
+      }
+  }
 }
