@@ -9,13 +9,20 @@ pub data Item { log_weight: Finite, measurements: List<F64> }
 
 pub type Heaviest { pub readonly few: Few, pub readonly items: List<Item> }
   claim @items.size <= @few and is_heaviest_first(@items)
+  claim is_ranked(@items) and every item in @items { is_finite(item) }
 
 pub fn Heaviest.new(few: Few) -> Heaviest { Heaviest { few, items: [] } }
 
 // Whether `offer` would keep this item. Most items aren't kept, and this spares them a copy.
 pub fn Heaviest.would_keep(self, log_weight: Finite, measurements: [F64]) -> Bool {
+  proved require is_finite(Item { log_weight, measurements })
+
   claim result or every floor: F64 {
     if log_weight >= floor { reaching(@items, floor) == @few }
+  }
+
+  claim result or every bar: Item {
+    if ranks_at_least(Item { log_weight, measurements }, bar) { ranking(@items, bar) == @few }
   }
 
   @items.size < @few or outranks(log_weight, measurements, @items[@items.size - 1])
@@ -23,10 +30,16 @@ pub fn Heaviest.would_keep(self, log_weight: Finite, measurements: [F64]) -> Boo
 
 // Puts the item in its place, and returns the lightest if there's now one too many.
 pub fn Heaviest.offer(edit self, take item: Item) -> Item? {
+  proved require is_finite(item)
+
   claim @few == old @few
   claim every floor: F64 {
     reaching(@items, floor)
       == min(@few, reaching(old @items, floor) + Int((old item).log_weight >= floor))
+  }
+
+  claim every bar: Item {
+    ranking(@items, bar) == min(@few, ranking(old @items, bar) + Int(ranks_at_least(old item, bar)))
   }
 
   // No item is lost or made up.
@@ -36,7 +49,12 @@ pub fn Heaviest.offer(edit self, take item: Item) -> Item? {
   }
 
   var at = @items.size
-  while at > 0 and outranks(item.log_weight, item.measurements, @items[at - 1]) { at -= 1 }
+  while at > 0 and outranks(item.log_weight, item.measurements, @items[at - 1]) {
+    invariant every i in at..@items.size { ranks_at_least(item, @items[i]) }
+
+    at -= 1
+  }
+
   @items.insert(at, item)
 
   if @items.size > @few { @items.pop() } else { none }
@@ -44,6 +62,12 @@ pub fn Heaviest.offer(edit self, take item: Item) -> Item? {
 
 // Measurements break a tie, so that what's kept doesn't depend on the order of adds and merges.
 fn outranks(log_weight: Finite, measurements: [F64], other: Item) -> Bool {
+  spec item = Item { log_weight, measurements }
+
+  claim if is_finite(item) and is_finite(other) {
+    if result { ranks_at_least(item, other) } else { ranks_at_least(other, item) }
+  }
+
   if log_weight != other.log_weight { return log_weight > other.log_weight }
   measurements > other.measurements[..]
 }
@@ -64,4 +88,49 @@ pub spec fn reaching(items: [Item], floor: F64) -> Int {
 pub spec fn are_heaviest(held: [Item], few: Int, all: [Item]) -> Bool {
   (every item: Item { held.count_of(item) <= all.count_of(item) })
     and every floor: F64 { reaching(held, floor) == min(few, reaching(all, floor)) }
+}
+
+pub spec fn is_finite(item: Item) -> Bool {
+  every x in item.measurements { x.is_finite() }
+}
+
+// Whether `a` is heavier than `b`, or weighs the same and doesn't lose the tie.
+pub spec fn ranks_at_least(a: Item, b: Item) -> Bool {
+  a.log_weight > b.log_weight
+    or (a.log_weight == b.log_weight and measures_at_least(a.measurements, b.measurements))
+}
+
+// The first measurement that differs decides.
+spec fn measures_at_least(a: [F64], b: [F64]) -> Bool {
+  if a.size == 0 or b.size == 0 { return b.size == 0 }
+  if a[0] == b[0] { measures_at_least(a[1..], b[1..]) } else { a[0] > b[0] }
+}
+
+pub spec fn is_ranked(items: [Item]) -> Bool {
+  every j in 0..items.size {
+    every i in 0..j { ranks_at_least(items[i], items[j]) }
+  }
+}
+
+// How many of the items rank at least as high as `bar`.
+pub spec fn ranking(items: [Item], bar: Item) -> Int {
+  items.count(item => ranks_at_least(item, bar))
+}
+
+// Like `are_heaviest`, but the line can also be drawn between items that weigh the same.
+pub spec fn win_ties(held: [Item], few: Int, all: [Item]) -> Bool {
+  every bar: Item { ranking(held, bar) == min(few, ranking(all, bar)) }
+}
+
+proof fn ranks_chain(a: Item, b: Item, c: Item) {
+  about ranks_at_least(a, b), ranks_at_least(b, c)
+  claim if ranks_at_least(a, b) and ranks_at_least(b, c) { ranks_at_least(a, c) }
+
+  measures_chain(a.measurements, b.measurements, c.measurements)
+}
+
+proof fn measures_chain(a: [F64], b: [F64], c: [F64]) {
+  claim if measures_at_least(a, b) and measures_at_least(b, c) { measures_at_least(a, c) }
+
+  if a.size > 0 and b.size > 0 and c.size > 0 { measures_chain(a[1..], b[1..], c[1..]) }
 }

@@ -4,7 +4,7 @@
 pub module
 
 import ./cascade { Cascade }
-import ./heaviest { Heaviest, are_heaviest, is_heaviest_first }
+import ./heaviest { Heaviest, are_heaviest, is_heaviest_first, is_ranked, win_ties }
 import ./report
 import ./verdict
 
@@ -53,6 +53,7 @@ pub type Accumulator {
   weighted: ProofOnly<List<Item>> = proof_only([]),
 }
   claim are_heaviest(@held.items, @held.few, @weighted)
+  claim win_ties(@held.items, @held.few, @weighted)
   claim @rest.width == @width
   // Each item that has any weight is either held or in the sums, exactly once.
   claim every item: Item {
@@ -118,6 +119,7 @@ pub fn Accumulator.merge(edit self, other: Accumulator) fails Problem {
   @rest.merge(other.rest)
   for at, item in other.held.items {
     invariant are_heaviest(@held.items, @held.few, old @weighted + other.held.items[..at])
+    invariant win_ties(@held.items, @held.few, old @weighted + other.held.items[..at])
     invariant every each: Item {
       @held.items.count_of(each) + @rest.count_of(each) + other.held.items[at..].count_of(each)
         == @weighted.count_of(each)
@@ -138,7 +140,11 @@ pub fn Accumulator.assess(self) -> Verdict fails Problem {
   }
 
   claim if succeeds {
-    is_cap(result.report().log_cap, result.report().heaviest, @weighted)
+    win_ties(result.report().heaviest, @held.few, @weighted) and is_ranked(result.report().heaviest)
+  }
+
+  claim if succeeds {
+    is_cap_among(@weighted, result.report().heaviest, result.report().log_cap)
   }
 
   claim if succeeds {
@@ -149,6 +155,10 @@ pub fn Accumulator.assess(self) -> Verdict fails Problem {
     (result is :balanced(_)) == verdict.is_well_spread(result.report(), @held.few)
   }
 
+  claim if succeeds and result is :dominated(report, warnings) {
+    warnings.size > 0 and identical(warnings, verdict.warnings_for(report, @held.few))
+  }
+
   if @held.items.is_empty() { fail :no_weight }
   rest = @rest.total()
 
@@ -157,19 +167,37 @@ pub fn Accumulator.assess(self) -> Verdict fails Problem {
     @held.items.count_of(item) + rest.items.count_of(item) == @weighted.count_of(item)
   }
 
-  verdict.judge(report.of(@held.items, rest), @held.few)
+  found = report.of(@held.items, rest)
+  proof cap_of_split(@weighted, @held.items, rest.items, found.log_cap)
+  verdict.judge(found, @held.few)
 }
 
-// The cap is the heaviest weight that isn't held. If every item is held, it's the lightest of them.
-spec fn is_cap(log_cap: F64, held: [Item], all: [Item]) -> Bool {
-  if every item: Item { held.count_of(item) == all.count_of(item) } {
+// The cap is the heaviest weight that's left out of `held`, or if none is, the last one in it.
+spec fn is_cap_among(all: [Item], held: [Item], log_cap: F64) -> Bool {
+  opaque
+
+  if every item: Item { not is_left_out(item, all, held) } {
     held.last() is some(lightest) and log_cap == lightest.log_weight
   } else {
-    (any item: Item {
-      held.count_of(item) < all.count_of(item) and item.log_weight == log_cap
-    })
+    (any item: Item { is_left_out(item, all, held) and item.log_weight == log_cap })
       and every item: Item {
-        if held.count_of(item) < all.count_of(item) { item.log_weight <= log_cap }
+        not is_left_out(item, all, held) or item.log_weight <= log_cap
       }
   }
+}
+
+spec fn is_left_out(item: Item, all: [Item], held: [Item]) -> Bool {
+  held.count_of(item) < all.count_of(item)
+}
+
+proof fn cap_of_split(all: [Item], held: [Item], others: [Item], log_cap: F64) {
+  require every item: Item {
+    held.count_of(item) + others.count_of(item) == all.count_of(item)
+  }
+
+  require report.is_cap(log_cap, held, others)
+
+  claim is_cap_among(all, held, log_cap)
+
+  prove every item in others { is_left_out(item, all, held) }
 }

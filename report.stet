@@ -40,6 +40,7 @@ pub fn of(held: [Item], rest: Sums) -> Report {
   claim identical(result.heaviest, held)
   claim result.estimate.means.size == rest.columns.size
   claim result.capped.means.size == rest.columns.size
+  claim is_cap(result.log_cap, held, rest.items)
 
   var all = sums_of(held, rest.columns.size, log_cap: F64.infinity())
   heaviest_share = weights.mix(all.weights, rest.weights).a.share.value()
@@ -82,7 +83,18 @@ fn sums_of(held: [Item], width: Size, log_cap: F64) -> Sums {
 }
 
 // The cap is the heaviest weight that isn't held. If every item is held, it's the lightest of them.
+pub spec fn is_cap(log_cap: F64, held: [Item], others: [Item]) -> Bool {
+  if others.size == 0 {
+    return held.last() is some(lightest) and log_cap == lightest.log_weight
+  }
+
+  (any item in others { item.log_weight == log_cap })
+    and every item in others { item.log_weight <= log_cap }
+}
+
 fn log_cap_of(held: [Item], rest: Sums) -> F64 {
+  claim is_cap(result, held, rest.items)
+
   if rest.weights.is_empty() { held[held.size - 1].log_weight } else { rest.weights.log_largest }
 }
 

@@ -42,6 +42,7 @@ pub fn judge(take report: Report, few: Few) -> Verdict {
   claim identical(result.report(), old report)
   claim (result is :balanced(_)) == is_well_spread(old report, few)
   claim if result is :dominated(_, warnings) { warnings.size > 0 }
+  claim if result is :dominated(_, warnings) { identical(warnings, warnings_for(old report, few)) }
 
   var warnings = List<Warning>()
   if report.heaviest_share >= 0.5 { warnings.push(:heaviest_items(report.heaviest_share)) }
@@ -55,6 +56,7 @@ pub fn judge(take report: Report, few: Few) -> Verdict {
       == (report.heaviest_share < 0.5
         and is_enough(samples, few)
         and every i in 0..at { is_mean_well_spread(report, i, few) })
+    invariant identical(warnings, weight_warnings(report, few) + mean_warnings(report, at, few))
 
     fewest = min(mean.effective_samples, report.capped.means[at].effective_samples)
     if is_too_few(fewest, few) { warnings.push(:thin_mean(at, fewest)) }
@@ -75,3 +77,26 @@ spec fn is_mean_well_spread(report: Report, at: Int, few: Few) -> Bool {
 }
 
 spec fn is_enough(effective_samples: F64, few: Few) -> Bool { effective_samples >= 5.0 * F64(few) }
+
+// Every warning that applies, in order, with the number that it's about.
+pub spec fn warnings_for(report: Report, few: Few) -> [Warning] {
+  weight_warnings(report, few) + mean_warnings(report, report.estimate.means.size, few)
+}
+
+spec fn weight_warnings(report: Report, few: Few) -> [Warning] {
+  share = report.heaviest_share
+  samples = report.estimate.effective_samples
+  heavy: [Warning] = if share < 0.5 { [] } else { [:heaviest_items(share)] }
+  heavy + if is_enough(samples, few) { [] } else { [:few_effective_samples(samples)] }
+}
+
+// The warnings for the first `count` means. Each gives the thinner of the plain and the capped one.
+spec fn mean_warnings(report: Report, count: Int, few: Few) -> [Warning] {
+  if count <= 0 { return [] }
+  at = count - 1
+  earlier = mean_warnings(report, at, few)
+  plain = report.estimate.means.get(at) else return earlier
+  capped = report.capped.means.get(at) else return earlier
+  if is_mean_well_spread(report, at, few) { return earlier }
+  earlier + [:thin_mean(at, min(plain.effective_samples, capped.effective_samples))]
+}
