@@ -14,6 +14,9 @@ type Batch { sums: Sums, parts: Int = 0 }
 
 // Items go into the first batch. When a batch is full, it's emptied into the next.
 pub type Cascade { pub readonly width: Size, batches: List<Batch> }
+  claim @batches.size > 0 and every batch in @batches { batch.sums.columns.size == @width }
+  // No batch is left full, which is what keeps rounding errors small.
+  claim every batch in @batches { 0 <= batch.parts < batch_size }
 
 // How many times this item has been summed, in all of the batches.
 pub spec fn Cascade.count_of(self, item: Item) -> Int { count_in(@batches, item) }
@@ -30,6 +33,8 @@ pub fn Cascade.new(width: Size) -> Cascade {
 
 // The measurements have to be finite.
 pub fn Cascade.add(edit self, log_weight: Finite, measurements: [F64]) {
+  proved require measurements.size == @width
+
   claim every item: Item {
     @count_of(item)
       == (old self).count_of(item) + Int(identical(item, Item { log_weight, measurements }))
@@ -37,17 +42,25 @@ pub fn Cascade.add(edit self, log_weight: Finite, measurements: [F64]) {
 
   @batches[0].sums.add(log_weight, measurements)
   @batches[0].parts += 1
-  if @batches[0].parts >= batch_size { @carry() }
+  if @batches[0].parts >= batch_size { carry(edit @batches, @width) }
 }
 
 // Each batch joins the one of its own level. If a large run went into the first batch as one part,
 // the small parts beside it would be rounded away, and that would add up over many merges.
 pub fn Cascade.merge(edit self, other: Cascade) {
+  proved require other.width == @width
+
   claim every item: Item {
     @count_of(item) == (old self).count_of(item) + other.count_of(item)
   }
 
   for level, batch in other.batches {
+    invariant @batches.size >= max(level, 1)
+    invariant every i, each in @batches {
+      each.sums.columns.size == @width
+        and 0 <= each.parts < if i < level { 2 * batch_size } else { batch_size }
+    }
+
     invariant every item: Item {
       @count_of(item) == (old self).count_of(item) + count_in(other.batches[..level], item)
     }
@@ -60,7 +73,7 @@ pub fn Cascade.merge(edit self, other: Cascade) {
     }
   }
 
-  @carry()
+  carry(edit @batches, @width)
 }
 
 pub fn Cascade.total(self) -> Sums {
@@ -80,20 +93,38 @@ pub fn Cascade.total(self) -> Sums {
 }
 
 // Empties each full batch into the next.
-fn Cascade.carry(edit self) {
-  claim every item: Item { @count_of(item) == (old self).count_of(item) }
+fn carry(edit batches: List<Batch>, width: Size) {
+  proved require every batch in batches {
+    batch.sums.columns.size == width and 0 <= batch.parts < 2 * batch_size
+  }
 
-  for level in 0..@batches.size {
-    invariant every item: Item { @count_of(item) == (old self).count_of(item) }
+  claim never panics
+  claim batches.size >= old batches.size
+  claim every batch in batches {
+    batch.sums.columns.size == width and 0 <= batch.parts < batch_size
+  }
 
-    if @batches[level].parts < batch_size { continue }
+  claim every item: Item { count_in(batches, item) == count_in(old batches, item) }
 
-    full = replace(edit @batches[level], Batch { sums: Sums.new(@width) })
-    if level + 1 == @batches.size {
-      @batches.push(Batch { sums: full.sums, parts: 1 })
+  for level in 0..batches.size {
+    invariant batches.size == old batches.size
+      or (level == old batches.size and batches.size == level + 1)
+    invariant every i, batch in batches {
+      batch.sums.columns.size == width
+        and 0 <= batch.parts <= 2 * batch_size - Int(i != level)
+        and (level <= i < old batches.size or batch.parts < batch_size)
+    }
+
+    invariant every item: Item { count_in(batches, item) == count_in(old batches, item) }
+
+    if batches[level].parts < batch_size { continue }
+
+    full = replace(edit batches[level], Batch { sums: Sums.new(width) })
+    if level + 1 == batches.size {
+      batches.push(Batch { sums: full.sums, parts: 1 })
     } else {
-      @batches[level + 1].sums.merge(full.sums)
-      @batches[level + 1].parts += 1
+      batches[level + 1].sums.merge(full.sums)
+      batches[level + 1].parts += 1
     }
   }
 }

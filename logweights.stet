@@ -54,7 +54,7 @@ pub type Accumulator {
 }
   claim are_heaviest(@held.items, @held.few, @weighted)
   claim win_ties(@held.items, @held.few, @weighted)
-  claim @rest.width == @width
+  claim @rest.width == @width and every item in @held.items { item.measurements.size == @width }
   // Each item that has any weight is either held or in the sums, exactly once.
   claim every item: Item {
     @held.items.count_of(item) + @rest.count_of(item) == @weighted.count_of(item)
@@ -74,6 +74,7 @@ pub fn Accumulator.add(edit self, log_weight: F64, measurements: [F64]) fails Pr
     and measurements.size == old @width
     and measurements.all(x => x.is_finite())
 
+  claim never panics
   claim succeeds == (is_valid and old @count < Int.max_value())
   claim @width == old @width and @held.few == old @held.few
   claim if succeeds { @count == old @count + 1 } else { identical(self, old self) }
@@ -106,6 +107,7 @@ pub fn Accumulator.add(edit self, log_weight: F64, measurements: [F64]) fails Pr
 pub fn Accumulator.merge(edit self, other: Accumulator) fails Problem {
   spec is_alike = other.width == old @width and other.held.few == old @held.few
 
+  claim never panics
   claim succeeds == (is_alike and old @count + other.count <= Int.max_value())
   claim @width == old @width and @held.few == old @held.few
   claim if succeeds { @count == old @count + other.count } else { identical(self, old self) }
@@ -119,6 +121,7 @@ pub fn Accumulator.merge(edit self, other: Accumulator) fails Problem {
   @rest.merge(other.rest)
   for at, item in other.held.items {
     invariant are_heaviest(@held.items, @held.few, old @weighted + other.held.items[..at])
+    invariant every each in @held.items { each.measurements.size == @width }
     invariant win_ties(@held.items, @held.few, old @weighted + other.held.items[..at])
     invariant every each: Item {
       @held.items.count_of(each) + @rest.count_of(each) + other.held.items[at..].count_of(each)
