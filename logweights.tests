@@ -27,6 +27,20 @@ fn expect_unchanged(after: Accumulator, before: Accumulator) {
   expect after.rest.total().columns == before.rest.total().columns
 }
 
+test "the README's example gives what it says, with ten items held" {
+  var accumulator = Accumulator.new(width: 1)
+  for i in 0..1000 {
+    x = F64(i) / 1000.0
+    accumulator.add(-5000.0 - x, [x])
+  }
+
+  :balanced(report) = accumulator.assess() else panic("these weights are nearly even")
+  mean = report.estimate.means[0]
+  expect report.estimate.log_total.to_fixed(2) == "-4993.55"
+  expect "{mean.value.to_fixed(3)} ± {mean.error.to_fixed(3)}" == "0.418 ± 0.009"
+  expect report.heaviest.size == 10
+}
+
 test "weights of 1, 3 and 4 total 8, at any scale" {
   shift = each(0.0, 5000.0, -5000.0)
   estimate = with_weights([1.0, 3.0, 4.0].map(weight => weight.ln() + shift))
@@ -117,6 +131,13 @@ test "a weight that's too small for a float still counts if its measurement is l
   mean = mean_of([(0.0, 0.0), (-1000.0, F64(700).exp())])
   expect is_close(mean.value, F64(-300).exp())
   expect is_close(mean.error, F64(-300).exp() * F64(2).sqrt())
+}
+
+test "a weight fades all the way to nothing, even against the largest measurement" {
+  expect is_close(mean_of([(0.0, 0.0), (-1410.0, F64(709).exp())]).value, F64(-701).exp())
+
+  mean = mean_of([(0.0, 0.0), (each(-1500.0, -1e300), F64.max_value())])
+  expect mean.value == 0.0 and mean.error == 0.0
 }
 
 test "accumulators of different shapes aren't merged" {
