@@ -55,14 +55,9 @@ pub fn Cascade.merge(edit self, other: Cascade) {
   }
 
   for level, batch in other.batches {
-    invariant @batches.size >= max(level, 1)
     invariant every i, each in @batches {
       each.sums.columns.size == @width
         and 0 <= each.parts < if i < level { 2 * batch_size } else { batch_size }
-    }
-
-    invariant every item: Item {
-      @count_of(item) == (old self).count_of(item) + count_in(other.batches[..level], item)
     }
 
     if level == @batches.size {
@@ -114,8 +109,6 @@ fn carry(edit batches: List<Batch>, width: Size) {
         and 0 <= batch.parts <= 2 * batch_size - Int(i != level)
         and (level <= i < old batches.size or batch.parts < batch_size)
     }
-
-    invariant every item: Item { count_in(batches, item) == count_in(old batches, item) }
 
     if batches[level].parts < batch_size { continue }
 

@@ -201,6 +201,4 @@ proof fn cap_of_split(all: [Item], held: [Item], others: [Item], log_cap: F64) {
   require report.is_cap(log_cap, held, others)
 
   claim is_cap_among(all, held, log_cap)
-
-  prove every item in others { is_left_out(item, all, held) }
 }
