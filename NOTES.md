@@ -11,12 +11,13 @@
 3. The item count is exact, however I split and merge my runs.
 4. The heaviest items are exactly the heaviest that I put in, however I split and merge my runs.
 5. A result that's dominated by too few items is always flagged.
-6. The total, the means and their errors are what exact arithmetic would give, apart from rounding.
+6. The total, the means and their errors are what exact arithmetic would give, apart from rounding, however long my runs are and whichever I merge into which.
 7. An item or a merge that's refused changes nothing.
+8. Each item that has any weight is in the result exactly once.
 
 ## Other rules
-- Of items that weigh the same, those with the larger measurements are held, comparing from the first measurement on.
+- Of items that weigh the same, those with the larger measurements are held, comparing from the first measurement on. 0 and -0 count as equal, so either may be held.
 - An item of zero weight is never held, and its measurements still have to be finite.
 - If every item with any weight is held, the cap is the lightest of them, so the capped means are unweighted.
 - If a measurement's weighted terms are so small that √(Σw²x² / Σw²) is under about 4.5e-308, a float can no longer compare them, so its mean has 0 effective samples and is flagged.
-- Every warning that applies is given, in the order of README.md's table.
+- Every warning that applies is given, in the order of README.md's table, and thin means in the order of their measurements.

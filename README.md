@@ -58,16 +58,25 @@ The error is one standard error for independent items. It's too small when few i
 If any `few` items carry half of the weight, or half of a mean's Σw|x|, there are at most `4 * few` effective samples, so that result is flagged with room to spare for rounding. A balanced verdict is about the items that you added. It can't tell that your simulation never reached some heavier ones.
 
 ## What's proved and what's tested
-Proved, for calls that don't panic:
+Proved:
+- `add` and `merge` never panic, and never change `width` or `few`.
 - The count is exact through adds and merges.
-- An item or a merge is refused only if it's invalid as described above, or the count would pass 2^63 − 1. A refusal changes nothing.
-- The reported items are the heaviest `few` that were added, heaviest first, through any adds and merges. Which of several equal weights is held is only tested.
-- A report is called balanced exactly when its own numbers pass all three thresholds, and a dominated one has a warning. Working out those numbers is only tested.
+- An item or a merge is refused exactly when it's invalid as described above, or the count would pass 2^63 − 1. A refusal changes nothing.
+- Each item that has any weight is either held or passed to the sums, exactly once, through any adds and merges, and so are the items behind the plain estimate. The proof follows a list of the items beside the sums. What the arithmetic does with them is only tested, and so is which items are behind the capped estimate.
 
-Checked at run time: every number that's worked out for a report is finite. An overflow would panic, and not give a wrong answer.
+Proved, for calls of `assess` that don't panic:
+- It fails exactly when no item has any weight.
+- The reported items are the heaviest `few` that were added, heaviest first, through any adds and merges. Of equal weights, the larger measurements win, compared from the first on.
+- `log_cap` is the heaviest weight that isn't held, or the lightest if every item is held. Lowering the weights to it is only tested.
+- Both estimates have `width` means.
+- A report is called balanced exactly when its own numbers pass all three thresholds. Otherwise it has just the warnings that apply, in the table's order, each with the report's own number. For `thin_mean`, that's the smaller of the plain and the capped mean's. Working out those numbers is only tested.
+
+Checked at run time: every number that's worked out for a report is finite. An overflow would panic in `assess`, and not give a wrong answer.
 
 Only tested:
 - Nothing overflows, on mixtures of the largest and smallest floats.
 - Shifting the log weights leaves the means unchanged: bit for bit if the shift itself doesn't round, and otherwise apart from rounding.
-- Both estimates match the textbook formulas, however the items are ordered, split and merged. In runs of ten million items, the total, the mean and the effective samples keep 13 digits.
+- Both estimates match the textbook formulas on runs of up to 256 items, however they're ordered, split and merged. With weights down to e^-1400 and measurements from 1e-304 to 1e307, they agree to 1e-11 of the terms' size.
+- The plain estimate matches them too when runs of up to 33,000 items are merged, and when a run is doubled 54 times.
+- In runs of ten million items, the total, the mean and the effective samples keep 13 digits. That holds for one accumulator, and for 400,000 merges in either direction.
 - A result is flagged whenever `few` items carry half of the weight or half of a mean.
