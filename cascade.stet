@@ -33,7 +33,7 @@ pub fn Cascade.new(width: Size) -> Cascade {
 
 // The measurements have to be finite.
 pub fn Cascade.add(edit self, log_weight: Finite, measurements: [F64]) {
-  proved require measurements.size == @width
+  require measurements.size == @width
 
   claim every item: Item {
     @count_of(item)
@@ -48,7 +48,7 @@ pub fn Cascade.add(edit self, log_weight: Finite, measurements: [F64]) {
 // Each batch joins the one of its own level. If a large run went into the first batch as one part,
 // the small parts beside it would be rounded away, and that would add up over many merges.
 pub fn Cascade.merge(edit self, other: Cascade) {
-  proved require other.width == @width
+  require other.width == @width
 
   claim every item: Item {
     @count_of(item) == (old self).count_of(item) + other.count_of(item)
@@ -89,7 +89,7 @@ pub fn Cascade.total(self) -> Sums {
 
 // Empties each full batch into the next.
 fn carry(edit batches: List<Batch>, width: Size) {
-  proved require every batch in batches {
+  require every batch in batches {
     batch.sums.columns.size == width and 0 <= batch.parts < 2 * batch_size
   }
 

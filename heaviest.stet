@@ -15,14 +15,14 @@ pub fn Heaviest.new(few: Few) -> Heaviest { Heaviest { few, items: [] } }
 
 // Whether `offer` would keep this item. Most items aren't kept, and this spares them a copy.
 pub fn Heaviest.would_keep(self, log_weight: Finite, measurements: [F64]) -> Bool {
-  proved require is_finite(Item { log_weight, measurements })
+  spec item = Item { log_weight, measurements }
 
   claim result or every floor: F64 {
     if log_weight >= floor { reaching(@items, floor) == @few }
   }
 
-  claim result or every bar: Item {
-    if ranks_at_least(Item { log_weight, measurements }, bar) { ranking(@items, bar) == @few }
+  claim result or not is_finite(item) or every bar: Item {
+    if ranks_at_least(item, bar) { ranking(@items, bar) == @few }
   }
 
   @items.size < @few or outranks(log_weight, measurements, @items[@items.size - 1])
@@ -30,7 +30,7 @@ pub fn Heaviest.would_keep(self, log_weight: Finite, measurements: [F64]) -> Boo
 
 // Puts the item in its place, and returns the lightest if there's now one too many.
 pub fn Heaviest.offer(edit self, take item: Item) -> Item? {
-  proved require is_finite(item)
+  require item.measurements.all(x => x.is_finite())
 
   claim @few == old @few
   claim every floor: F64 {

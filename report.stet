@@ -37,7 +37,7 @@ pub data Report {
 
 // `held` is the heaviest items, of which there's at least one, and `rest` sums up all the others.
 pub fn of(held: [Item], rest: Sums) -> Report {
-  proved require every item in held { item.measurements.size == rest.columns.size }
+  require every item in held { item.measurements.size == rest.columns.size }
 
   claim identical(result.heaviest, held)
   claim result.estimate.means.size == rest.columns.size
@@ -68,7 +68,7 @@ pub fn of(held: [Item], rest: Sums) -> Report {
 
 // The caller chooses how many items are held, so these need batches as much as the rest do.
 fn sums_of(held: [Item], width: Size, log_cap: F64) -> Sums {
-  proved require every item in held { item.measurements.size == width }
+  require every item in held { item.measurements.size == width }
 
   claim if log_cap == F64.infinity() {
     every item: Item { result.items.count_of(item) == held.count_of(item) }
