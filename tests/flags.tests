@@ -87,6 +87,16 @@ test "a mean that's dominated only until it's capped is flagged" {
     and samples.is_near(70.0 * 70.0 / 160.0, 1e-12)
 }
 
+test "a mean that one item carries is flagged, though the others are large and cancel out" {
+  var accumulator = Accumulator.new(1)
+  add_copies(edit accumulator, 5000, 0.0, [1.0])
+  add_copies(edit accumulator, 5000, 0.0, [-1.0])
+  accumulator.add(F64(1000).ln(), [1.0])
+  expect accumulator.assess().ignoring_warnings().estimate.means[0].value.is_near(1.0 / 11.0, 1e-12)
+  expect warnings_of(accumulator).map(warning => "{warning}")
+    == ["mean 0 rests on only 1.0 samples"]
+}
+
 test "every warning that applies is given, in order" {
   var accumulator = Accumulator.new(3, few: 1)
   add_copies(edit accumulator, 1, F64(30).ln(), [1.0, 0.0, 0.0])
