@@ -2,7 +2,8 @@
 
 import logweights { Accumulator, Warning }
 import math
-import ./runs { Run, accumulate, relative_weights, width }
+import random
+import ./runs { Few, Run, Sample, accumulate, relative_weights, width }
 
 fn add_copies(edit accumulator: Accumulator, copies: Int, log_weight: F64, measurements: [F64]) {
   for _ in 0..copies { accumulator.add(log_weight, measurements) }
@@ -141,6 +142,64 @@ test "a mean is flagged whenever a few items carry half of it" (run: Run, seed: 
       expect warnings.any(warning => warning is :thin_mean(at, _) and at == column)
     }
   }
+}
+
+// At least a thousand items of similar weight. Their measurements cancel out exactly, cancel out
+// apart from noise, and lean to one side.
+fn crowd(edit rng: random.Rng) -> List<Sample> {
+  var samples = List<Sample>()
+  lean = rng.normal()
+  for _ in 0..500 + rng.below(1000) {
+    log_weight = rng.float()
+    paired = rng.normal()
+    for sign in [1.0, -1.0] {
+      measurements: List<F64> = [sign * paired, rng.normal(), lean + rng.normal()]
+      samples.push(Sample { log_weight, measurements })
+    }
+  }
+
+  samples
+}
+
+// Up to `few` items that move one of the crowd's means by more than its value, and add more to its
+// noise than the whole crowd does. They do it by their weights, their measurements or both.
+fn giants(edit rng: random.Rng, samples: [Sample], column: Int, few: Few) -> List<Sample> {
+  terms = samples.map(sample => sample.log_weight.exp() * sample.measurements[column])
+  count = 1 + rng.below(few)
+  least = max(
+    math.exact_sum(terms).abs() / F64(count),
+    (math.exact_dot(terms, terms) / F64(count)).sqrt(),
+  )
+
+  sign = if rng.chance(0.5) { 1.0 } else { -1.0 }
+  log_excess = 3.0 * rng.float()
+  List.filled_by(count, _ => {
+    log_term = least.ln() + log_excess * (1.0 + rng.float())
+    log_weight = log_term * rng.float()
+    var measurements = List.filled(width, 0.0)
+    measurements[column] = sign * (log_term - log_weight).exp()
+    Sample { log_weight, measurements }
+  })
+}
+
+fn in_units(samples: [Sample], unit: F64) -> List<Sample> {
+  samples.map(sample => Sample { ..sample, measurements: sample.measurements.map(x => x * unit) })
+}
+
+test "a mean is flagged once a few items take it over, whatever the others' signs, and not before" (
+  seed: u32,
+  few: Few,
+) {
+  var rng = random.new(seed)
+  unit = F64(10).powi(rng.between(-290, 290))
+  samples = crowd(edit rng)
+  expect warnings_of(accumulate(in_units(samples, unit), seed, few)).is_empty()
+
+  column = rng.below(width)
+  var all = samples + giants(edit rng, samples, column, few)
+  rng.shuffle(edit all)
+  expect warnings_of(accumulate(in_units(all, unit), seed, few))
+    .any(warning => warning is :thin_mean(at, _) and at == column)
 }
 
 test "under five times `few` items are always flagged, whatever they are" (
