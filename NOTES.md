@@ -2,6 +2,7 @@
 
 ## Open questions
 - SPEC.md doesn't say how few items are too few. Here it's `few`, which is 10 unless the caller changes it, and they dominate when they carry half of the weight or half of a mean. Anything with under `5 * few` effective samples is flagged too.
+- It doesn't say what carrying a mean is when measurements have both signs. Any item is half of a mean that's close enough to zero, so here the few also have to carry half of Σw²x², or else half of Σw|x|. That errs toward flagging: normal measurements around zero need about 150 items of equal weight to be balanced, and a few thousand if the log weights have a standard deviation of 1.
 - It doesn't say whether a measurement that's always zero is dominated. Here it's flagged, since "0 ± 0" for an event that no item saw would mislead.
 - It doesn't say where the heaviest weights are capped. Here it's at the heaviest weight that isn't held aside.
 

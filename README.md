@@ -42,7 +42,7 @@ Adding an item takes a few tens of nanoseconds, and up to `few` more steps if it
 |-|-|
 | `estimate.log_total` | ln Σw |
 | `estimate.effective_samples` | (Σw)² / Σw² |
-| `estimate.means[i]` | `value` is Σwx / Σw, `error` is √Σw²(x − value)² / Σw, and `effective_samples` is (Σw\|x\|)² / Σw²x². |
+| `estimate.means[i]` | `value` is Σwx / Σw, `error` is √Σw²(x − value)² / Σw, and `effective_samples` is how many items the mean rests on. That's (Σwx)² / Σw²x², or (Σw²x²)² / Σw⁴x⁴ if that's larger, as it can be when terms of both signs cancel out. |
 | `capped`, `log_cap` | Another estimate, with the held items' weights lowered to the heaviest weight that isn't held. It's steadier, but biased. |
 | `heaviest`, `heaviest_share` | The held items, heaviest first, and their share of the weight. |
 
@@ -55,7 +55,9 @@ The error is one standard error for independent items. It's too small when few i
 | `few_effective_samples(n)` | The weights amount to fewer than `5 * few` samples. |
 | `thin_mean(i, n)` | Mean `i`, plain or capped, rests on fewer than `5 * few` samples, as when only a few items saw an event, or none did. |
 
-If any `few` items carry half of the weight, or half of a mean's Σw|x|, there are at most `4 * few` effective samples, so that result is flagged with room to spare for rounding. A balanced verdict is about the items that you added. It can't tell that your simulation never reached some heavier ones.
+A result is flagged if any `few` items carry half of the weight, or half of a mean. If a measurement has both signs, that means half of Σw|x|, or else half of both Σwx and Σw²x², so a mean isn't flagged just for being near zero. In each case there are at most `4 * few` effective samples, which leaves room for rounding.
+
+A balanced verdict is about the items that you added. It can't tell that your simulation never reached some heavier ones.
 
 ## What's proved and what's tested
 Proved:
@@ -79,4 +81,4 @@ Only tested:
 - Both estimates match the textbook formulas on runs of up to 256 items, however they're ordered, split and merged. With weights down to e^-1400 and measurements from 1e-304 to 1e307, they agree to 1e-11 of the terms' size.
 - The plain estimate matches them too when runs of up to 33,000 items are merged, and when a run is doubled 54 times.
 - In runs of ten million items, the total, the mean and the effective samples keep 13 digits. That holds for one accumulator, and for 400,000 merges in either direction.
-- A result is flagged whenever `few` items carry half of the weight or half of a mean.
+- A result is flagged whenever `few` items carry half of the weight or half of a mean, as described under Warnings. A thousand items with similar weights and normal measurements aren't flagged, even if their mean is zero.

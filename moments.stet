@@ -10,18 +10,19 @@ const smallest_safe_square = 1e-290
 
 // Each field is of the halved measurements, so that the gap between any two fits in a float.
 pub type Moments {
-  // The mean and the mean absolute value, by weight.
+  // The mean, by weight.
   average: F64,
-  magnitude: F64,
   // The mean and the standard deviation, by squared weight.
   center: F64,
   spread: F64,
+  // The fourth root of Σ w⁴x⁴, over sqrt(Σ w²). This is mostly set by the largest terms.
+  peak: F64,
 }
 
 // The moments of a group that has one item.
 pub fn Moments.single(measurement: F64) -> Moments {
   half = 0.5 * measurement
-  Moments { average: half, magnitude: half.abs(), center: half, spread: 0.0 }
+  Moments { average: half, center: half, spread: 0.0, peak: half.abs() }
 }
 
 pub fn Moments.mean(self) -> F64 { 2.0 * @average }
@@ -32,14 +33,20 @@ pub fn Moments.error(self, weights: Weights) -> F64 {
   2.0 * (scale * @spread).hypot(scale * (@center - @average))
 }
 
-// How many items the mean really rests on, which is (Σ w|x|)² / Σ w²x². It's 0 if the terms are all
-// zero, or too close to it for a float to tell how they compare.
+// How many items the mean really rests on. It's 0 if the terms are all zero, or too close to it for
+// a float to tell how they compare.
 pub fn Moments.effective_samples(self, weights: Weights) -> F64 {
   root_mean_square = @center.hypot(@spread)
   if root_mean_square < F64.smallest_normal() { return 0.0 }
 
-  ratio = @magnitude / root_mean_square
-  weights.effective_samples() * ratio * ratio
+  // This is (Σ wx)² / Σ w²x². It uses the terms' signs, since many that cancel out would otherwise
+  // hide a few that carry the mean.
+  in_sum = weights.effective_samples() * (@average / root_mean_square).powi(2)
+
+  // That's small for any mean near zero, however many items agree on it. Such a mean rests on the
+  // items that make up its noise, and there are (Σ w²x²)² / Σ w⁴x⁴ of those.
+  in_squares = (root_mean_square / @peak).powi(4)
+  max(in_sum, in_squares)
 }
 
 // The moments of two groups together.
@@ -47,9 +54,9 @@ pub inline fn combine(a: Moments, b: Moments, mix: Mix) -> Moments {
   between = mix.a.amplitude.of(mix.b.amplitude.of(b.center - a.center))
   Moments {
     average: blend(a.average, mix.a.share, b.average, mix.b.share),
-    magnitude: blend(a.magnitude, mix.a.share, b.magnitude, mix.b.share),
     center: blend(a.center, mix.a.amplitude.squared(), b.center, mix.b.amplitude.squared()),
     spread: norm(mix.a.amplitude.of(a.spread), mix.b.amplitude.of(b.spread), between),
+    peak: fourth_norm(mix.a.amplitude.of(a.peak), mix.b.amplitude.of(b.peak)),
   }
 }
 
@@ -67,4 +74,11 @@ fn norm(x: F64, y: F64, z: F64) -> F64 {
   } else {
     x.hypot(y).hypot(z)
   }
+}
+
+// Returns the fourth root of x⁴ + y⁴, even if the powers don't fit in a float. Neither is negative.
+fn fourth_norm(x: F64, y: F64) -> F64 {
+  (larger, smaller) = if x >= y { (x, y) } else { (y, x) }
+  if smaller == 0.0 { return larger }
+  larger * (1.0 + (smaller / larger).powi(4)).sqrt().sqrt()
 }

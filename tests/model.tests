@@ -14,6 +14,16 @@ fn plain_effective_samples(terms: [F64]) -> F64 {
   }
 }
 
+// The terms are scaled first, so that their squares don't vanish.
+fn plain_mean_samples(terms: [F64]) -> F64 {
+  size = math.exact_sum(terms.map(term => term.abs()))
+  if size == 0.0 { return 0.0 }
+  max(
+    plain_effective_samples(terms),
+    plain_effective_samples(terms.map(term => (term / size).powi(2))),
+  )
+}
+
 fn plain_mean(weights: [F64], values: [F64]) -> Mean {
   total = math.exact_sum(weights)
   value = math.exact_dot(weights, values) / total
@@ -21,9 +31,7 @@ fn plain_mean(weights: [F64], values: [F64]) -> Mean {
   Mean {
     value,
     error: math.exact_dot(residuals, residuals).sqrt() / total,
-    effective_samples: plain_effective_samples(
-      List.filled_by(values.size, i => weights[i] * values[i].abs())
-    ),
+    effective_samples: plain_mean_samples(List.filled_by(values.size, i => weights[i] * values[i])),
   }
 }
 

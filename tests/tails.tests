@@ -71,7 +71,9 @@ fn expect_textbook(estimate: Estimate, samples: [Sample]) {
     if root_mean_square < 2.0 * F64.smallest_normal() {
       expect mean.effective_samples == 0.0
     } else {
-      expect (mean.effective_samples / effective_samples_of(terms)).is_near(1.0, tolerance)
+      in_sum = (2.0 * value.abs().ln() - log_sum(terms, 2.0)).exp()
+      in_squares = effective_samples_of(terms.map(term => 2.0 * term))
+      expect (mean.effective_samples / max(in_sum, in_squares)).is_near(1.0, tolerance)
     }
   }
 }
