@@ -79,6 +79,6 @@ Only tested:
 - Nothing overflows, on mixtures of the largest and smallest floats.
 - Shifting the log weights leaves the means unchanged: bit for bit if the shift itself doesn't round, and otherwise apart from rounding.
 - Both estimates match the textbook formulas on runs of up to 256 items, however they're ordered, split and merged. With weights down to e^-1400 and measurements from 1e-304 to 1e307, they agree to 1e-11 of the terms' size.
-- The plain estimate matches them too when runs of up to 33,000 items are merged, and when a run is doubled 54 times.
-- In runs of ten million items, the total, the mean and the effective samples keep 13 digits. That holds for one accumulator, and for 400,000 merges in either direction.
+- Both estimates and `heaviest_share` match them too when runs of up to 33,000 items are merged. So does the plain estimate when a run is doubled 54 times.
+- In runs of ten million items, the total, the mean, the weights' effective samples and `heaviest_share` keep 13 digits. That holds for one accumulator, and for 400,000 merges in either direction.
 - A result is flagged whenever `few` items carry half of the weight or half of a mean, as described under Warnings. A thousand items with similar weights and normal measurements aren't flagged, even if their mean is zero.

@@ -46,11 +46,13 @@ fn check_series(route: Route, is_rising: Bool) {
   total = (-log_range).expm1() / (-step).expm1()
   squares = (-2.0 * log_range).expm1() / (-2.0 * step).expm1()
   mean_rank = 1.0 / step.expm1() - F64(items) / log_range.expm1()
+  share_of_ten = (-10.0 * step).expm1() / (-log_range).expm1()
 
   :balanced(report) = accumulator.assess() else panic("a million items aren't too few")
   check("log total", report.estimate.log_total, total.ln())
   check("effective samples", report.estimate.effective_samples, total * total / squares)
   check("mean", report.estimate.means[0].value, mean_rank)
+  check("heaviest share", report.heaviest_share, share_of_ten)
 }
 
 fn main() {

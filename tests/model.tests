@@ -63,6 +63,15 @@ fn ranked(samples: [Sample]) -> List<Sample> {
     .reversed()
 }
 
+fn share_of_first(count: Size, samples: [Sample]) -> F64 {
+  weights = relative_weights(samples)
+  math.exact_sum(weights.first_items(count)) / math.exact_sum(weights)
+}
+
+fn capped_at(log_cap: F64, samples: [Sample]) -> List<Sample> {
+  samples.map(sample => Sample { ..sample, log_weight: min(sample.log_weight, log_cap) })
+}
+
 fn held_in(report: Report) -> List<Sample> {
   report.heaviest.map(item => Sample {
     log_weight: item.log_weight,
@@ -93,9 +102,7 @@ test "merged pieces hold exactly the heaviest items" (run: Run, seed: u32) {
   report = accumulate(run.samples(), seed, run.few).assess().ignoring_warnings()
   expect held_in(report) == samples.first_items(run.few)
 
-  weights = relative_weights(samples)
-  share = math.exact_sum(weights.first_items(run.few)) / math.exact_sum(weights)
-  expect report.heaviest_share.is_near(share, 1e-13)
+  expect report.heaviest_share.is_near(share_of_first(run.few, samples), 1e-13)
 }
 
 // With so few values, items often agree in their weight and in some or all of their measurements.
@@ -118,15 +125,14 @@ test "ties are broken by each measurement in turn, however the items are merged"
 test "the capped estimate is the textbook one for the capped weights" (run: Run, seed: u32) {
   samples = ranked(run.samples())
   log_cap = samples[min(run.few, samples.size - 1)].log_weight
-  capped = samples.map(sample => Sample { ..sample, log_weight: min(sample.log_weight, log_cap) })
 
   report = accumulate(run.samples(), seed, run.few).assess().ignoring_warnings()
   expect report.log_cap == log_cap
-  expect_same(report.capped, plain_estimate(capped))
+  expect_same(report.capped, plain_estimate(capped_at(log_cap, samples)))
 }
 
 // The sums are kept in batches of 128, so a third level of them begins at 16,384 items.
-test "large runs give the textbook estimate when they're merged, and can then be added to" {
+test "large runs give the textbook report when they're merged, and can then be added to" {
   sizes = [each(0, 137, 16_393, 16_394), each(138, 16_393, 16_394, 33_000), 300]
   var rng = random.new(7), samples = List<Sample>()
   var all = Accumulator.new(width), other = Accumulator.new(width)
@@ -142,8 +148,14 @@ test "large runs give the textbook estimate when they're merged, and can then be
   }
 
   expect all.count == samples.size
-  estimate = all.assess().ignoring_warnings().estimate
-  expect_same(estimate, plain_estimate(samples), samples_tolerance: 1e-13 * F64(samples.size))
+  report = all.assess().ignoring_warnings()
+  samples_tolerance = 1e-13 * F64(samples.size)
+  expect_same(report.estimate, plain_estimate(samples), samples_tolerance)
+
+  heaviest_first = ranked(samples)
+  capped = capped_at(heaviest_first[10].log_weight, samples)
+  expect_same(report.capped, plain_estimate(capped), samples_tolerance)
+  expect report.heaviest_share.is_near(share_of_first(10, heaviest_first), 1e-13)
 }
 
 // Doubling reaches sizes that adding never could.
