@@ -29,13 +29,13 @@ That prints `log total -4993.55` and `mean 0.418 ± 0.009`. demo/main.stet estim
 ## Calls
 | Call | What it does |
 |-|-|
-| `Accumulator.new(width, few = 10)` | Starts with no items. Each will have `width` measurements, and the heaviest `few` are held aside. |
+| `Accumulator.new(width, few = 10)` | Starts with no items. Each will have `width` measurements, and the heaviest `few` are held aside. `few` has to be at least 1. |
 | `add(log_weight, measurements)` | Adds an item. The logarithm is natural. Minus infinity is a weight of zero, and that item is only counted. Any other number that isn't finite is refused. |
 | `merge(other)` | Adds all of another accumulator's items. Its `width` and `few` have to be the same. |
 | `count` | The number of items so far. The log of the mean weight is `log_total - ln(count)`. |
 | `assess()` | Returns `:balanced(report)` or `:dominated(report, warnings)`, and fails if no item has any weight. `ignoring_warnings()` takes the report out of either. |
 
-Adding an item takes a few tens of nanoseconds, and up to `few` more steps if it has to be held. Memory grows only with the logarithm of the count.
+Adding an item takes a few tens of nanoseconds, and up to `few` more steps if it has to be held. A merge takes up to `few`² steps. Memory grows only with the logarithm of the count.
 
 ## The report
 | Field | What it is |
@@ -64,7 +64,7 @@ Proved:
 - `add` and `merge` never panic, and never change `width` or `few`.
 - The count is exact through adds and merges.
 - An item or a merge is refused exactly when it's invalid as described above, or the count would pass 2^63 − 1. A refusal changes nothing.
-- Each item that has any weight is either held or passed to the sums, exactly once, through any adds and merges, and so are the items behind the plain estimate. The proof follows a list of the items beside the sums. What the arithmetic does with them is only tested, and so is which items are behind the capped estimate.
+- Each item that has any weight is either held or passed to the sums, exactly once, through any adds and merges. The proof follows a list of the items beside the sums. What the arithmetic does with them is only tested, and so is making each estimate from the right sums.
 
 Proved, for calls of `assess` that don't panic:
 - It fails exactly when no item has any weight.
