@@ -1,28 +1,34 @@
 # Notes
 
 ## Open questions
-- SPEC.md doesn't say how few items are too few. Here it's `few`, which is 10 unless the caller changes it, and they dominate when they carry half of the weight or half of a mean. Anything with under `5 * few` effective samples is flagged too.
-- It doesn't say what carrying a mean is when measurements have both signs. Any item is half of a mean that's close enough to zero, so here the few also have to carry half of Σw²x², or else half of Σw|x|. That errs toward flagging: normal measurements around zero need about 150 items of equal weight to be balanced, and a few thousand if the log weights have a standard deviation of 1.
-- It doesn't say whether a measurement that's always zero is dominated. Here it's flagged, since "0 ± 0" for an event that no item saw would mislead.
-- It doesn't say whether an error that few items carry is dominated, if the mean isn't. Here it isn't flagged: 1,000 successes give a balanced "1 ± 0", and one failure among them a balanced "0.999 ± 0.001". Measuring the failures gets both flagged. Flagging errors would flag every constant measurement too.
-- It doesn't say what becomes of a mean that's too small for a float. Here it's "0 ± 0", and flagged with 0 samples, as when the items that saw an event weigh e^-800 of the others. The alternative is to report each mean's logarithm too.
-- It doesn't say whether an item of zero weight needs real measurements. Here a NaN is refused, so a draw that misses needs stand-ins such as 0, or it isn't counted. The alternative is to ignore them.
-- It doesn't say where the heaviest weights are capped. Here it's at the heaviest weight that isn't held aside.
+None.
 
 ## Rules that must always hold
 1. Finite log weights never overflow: whatever finite numbers I put in, every number that I get back is finite.
-2. Shifting all my log weights equally leaves the means unchanged, apart from rounding.
+2. Shifting all my log weights equally leaves the means unchanged, apart from rounding. It shifts an expectation's two logarithms by as much, and leaves the rest of it unchanged, however large the shift is.
 3. The item count is exact, however I split and merge my runs.
 4. The heaviest items are exactly the heaviest that I put in, however I split and merge my runs.
 5. A result that's dominated by too few items is always flagged.
 6. The total, the means and their errors are what exact arithmetic would give, apart from rounding, however long my runs are and whichever I merge into which.
 7. An item or a merge that's refused changes nothing.
 8. Each item that has any weight is in the result exactly once.
+9. An expectation and its error are finite, and what exact arithmetic gives apart from rounding, however I split and merge my runs. Items that measure zero never drown it, whatever they weigh.
+10. An expectation that too few items carry is always flagged.
 
 ## Other rules
+- Too few items is `few`, which is 10 unless the caller changes it. They dominate when they carry half of the weight, of a mean or of an expectation. Anything with under `5 * few` effective samples is flagged too.
+- When measurements have both signs, any item is half of a mean or an expectation that's close enough to zero. So to carry it, the few also have to carry half of Σw²x², or else half of Σw|x|. That errs toward flagging: normal measurements around zero need about 150 items of equal weight to be balanced, and a few thousand if the log weights have a standard deviation of 1.
+- A measurement that's always zero is flagged, since "0 ± 0" for an event that no item saw would mislead.
+- An error that few items carry isn't flagged, if its mean or expectation isn't: 1,000 successes give a balanced "1 ± 0", and one failure among them a balanced "0.999 ± 0.001". Measuring the failures gets both flagged.
+- A mean that's too small for a float is "0 ± 0", and flagged with 0 samples, as when the items that saw an event weigh e^-800 of the others. The expectation serves that user.
+- An item of zero weight needs real measurements. A NaN is refused, so a draw that misses needs stand-ins such as 0, or it isn't counted.
+- The heaviest weights are capped at the heaviest weight that isn't held aside.
 - Of items that weigh the same, those with the larger measurements are held, comparing from the first measurement on. 0 and -0 count as equal, so either may be held.
 - An item of zero weight is never held.
 - If every item with any weight is held, the cap is the lightest of them, so the capped means are unweighted.
-- If a measurement's weighted terms are so small that √(Σw²x² / Σw²) is under about 4.5e-308, a float can no longer compare them, so its mean has 0 effective samples and is flagged.
-- A result that's exactly on a threshold can fall on either side by rounding. With exactly `5 * few` events among equal weights, the order of the items decides whether it's flagged.
+- If a measurement's weighted terms are so small that √(Σw²x² / Σw²) is under about 4.5e-308, a float can no longer compare them, so its mean has 0 effective samples and is flagged. Its expectation has no such limit.
+- A result that's exactly on a threshold can fall on either side by rounding. With exactly `5 * few` events among equal weights, the order of the items decides whether their mean is flagged.
 - Every warning that applies is given, in the order of README.md's table, and thin means in the order of their measurements.
+- An expectation is over every item: one of zero weight counts with a term of zero, and a held one counts uncapped. The call is refused only if there are no items.
+- An expectation is flagged only when its own terms amount to under `5 * few` samples. If they're all zero, it's zero, with an error of zero and 0 samples.
+- An expectation has no relative error if its value is zero, or if the ratio is too large for a float. Terms that cancel may leave a trace of rounding, of either sign, in place of zero.
