@@ -67,7 +67,7 @@ fn blend(a: F64, a_share: Fraction, b: F64, b_share: Fraction) -> F64 {
 }
 
 // Returns sqrt(x² + y² + z²), even if the squares don't fit in a float.
-fn norm(x: F64, y: F64, z: F64) -> F64 {
+pub fn norm(x: F64, y: F64, z: F64) -> F64 {
   squares = x * x + y * y + z * z
   if smallest_safe_square <= squares <= F64.max_value() {
     squares.sqrt()
