@@ -5,30 +5,43 @@
 // with the logarithm of the number of items.
 
 import ./heaviest { Finite, Item }
-import ./sums { Sums }
 
 const batch_size = 128
 
+// What a cascade keeps for each batch of items.
+pub trait Summary: Owned + Copy {
+  // An empty group, for items that have `width` measurements.
+  new(width: Size) -> Self
+  width(self) -> Size
+
+  // The items that have been summed.
+  spec summed(self) -> [Item]
+
+  // The measurements have to be finite.
+  add(edit self, log_weight: Finite, measurements: [F64]) { require measurements.size == @width() }
+  merge(edit self, other: Self) { require other.width() == @width() }
+}
+
 // A batch that's being filled, and the number of items or smaller batches that it has had.
-type Batch { sums: Sums, parts: Int = 0 }
+type Batch<S: Summary> { sums: S, parts: Int = 0 }
 
 // Items go into the first batch. When a batch is full, it's emptied into the next.
-pub type Cascade { pub readonly width: Size, batches: List<Batch> }
-  claim @batches.size > 0 and every batch in @batches { batch.sums.columns.size == @width }
+pub type Cascade<S: Summary> { pub readonly width: Size, batches: List<Batch<S>> }
+  claim @batches.size > 0 and every batch in @batches { batch.sums.width() == @width }
   // No batch is left full, which is what keeps rounding errors small.
   claim every batch in @batches { 0 <= batch.parts < batch_size }
 
 // How many times this item has been summed, in all of the batches.
 pub spec fn Cascade.count_of(self, item: Item) -> Int { count_in(@batches, item) }
 
-spec fn count_in(batches: [Batch], item: Item) -> Int {
-  batches.sum(batch => batch.sums.items.count_of(item))
+spec fn count_in<S: Summary>(batches: [Batch<S>], item: Item) -> Int {
+  batches.sum(batch => batch.sums.summed().count_of(item))
 }
 
-pub fn Cascade.new(width: Size) -> Cascade {
+pub fn Cascade.new(width: Size) -> Cascade<S> {
   claim every item: Item { result.count_of(item) == 0 }
 
-  Cascade { width, batches: [Batch { sums: Sums.new(width) }] }
+  Cascade { width, batches: [Batch { sums: S.new(width) }] }
 }
 
 // The measurements have to be finite.
@@ -47,7 +60,7 @@ pub fn Cascade.add(edit self, log_weight: Finite, measurements: [F64]) {
 
 // Each batch joins the one of its own level. If a large run went into the first batch as one part,
 // the small parts beside it would be rounded away, and that would add up over many merges.
-pub fn Cascade.merge(edit self, other: Cascade) {
+pub fn Cascade.merge(edit self, other: Cascade<S>) {
   require other.width == @width
 
   claim every item: Item {
@@ -56,7 +69,7 @@ pub fn Cascade.merge(edit self, other: Cascade) {
 
   for level, batch in other.batches {
     invariant every i, each in @batches {
-      each.sums.columns.size == @width
+      each.sums.width() == @width
         and 0 <= each.parts < if i < level { 2 * batch_size } else { batch_size }
     }
 
@@ -71,14 +84,14 @@ pub fn Cascade.merge(edit self, other: Cascade) {
   carry(edit @batches, @width)
 }
 
-pub fn Cascade.total(self) -> Sums {
-  claim result.columns.size == @width
-  claim every item: Item { result.items.count_of(item) == @count_of(item) }
+pub fn Cascade.total(self) -> S {
+  claim result.width() == @width
+  claim every item: Item { result.summed().count_of(item) == @count_of(item) }
 
-  var total = Sums.new(@width)
+  var total = S.new(@width)
   for level, batch in @batches {
     invariant every item: Item {
-      total.items.count_of(item) == count_in(@batches[..level], item)
+      total.summed().count_of(item) == count_in(@batches[..level], item)
     }
 
     total.merge(batch.sums)
@@ -88,15 +101,15 @@ pub fn Cascade.total(self) -> Sums {
 }
 
 // Empties each full batch into the next.
-fn carry(edit batches: List<Batch>, width: Size) {
+fn carry<S: Summary>(edit batches: List<Batch<S>>, width: Size) {
   require every batch in batches {
-    batch.sums.columns.size == width and 0 <= batch.parts < 2 * batch_size
+    batch.sums.width() == width and 0 <= batch.parts < 2 * batch_size
   }
 
   claim never panics
   claim batches.size >= old batches.size
   claim every batch in batches {
-    batch.sums.columns.size == width and 0 <= batch.parts < batch_size
+    batch.sums.width() == width and 0 <= batch.parts < batch_size
   }
 
   claim every item: Item { count_in(batches, item) == count_in(old batches, item) }
@@ -105,14 +118,14 @@ fn carry(edit batches: List<Batch>, width: Size) {
     invariant batches.size == old batches.size
       or (level == old batches.size and batches.size == level + 1)
     invariant every i, batch in batches {
-      batch.sums.columns.size == width
+      batch.sums.width() == width
         and 0 <= batch.parts <= 2 * batch_size - Int(i != level)
         and (level <= i < old batches.size or batch.parts < batch_size)
     }
 
     if batches[level].parts < batch_size { continue }
 
-    full = replace(edit batches[level], Batch { sums: Sums.new(width) })
+    full = replace(edit batches[level], Batch { sums: S.new(width) })
     if level + 1 == batches.size {
       batches.push(Batch { sums: full.sums, parts: 1 })
     } else {

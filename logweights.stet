@@ -6,6 +6,7 @@ pub module
 import ./cascade { Cascade }
 import ./heaviest { Heaviest, are_heaviest, is_heaviest_first, is_ranked, win_ties }
 import ./report
+import ./sums { Sums }
 import ./verdict
 
 pub type Few = heaviest.Few
@@ -48,7 +49,7 @@ pub type Accumulator {
   pub readonly count: Count,
   held: Heaviest,
   // The items that aren't held, apart from those of zero weight.
-  rest: Cascade,
+  rest: Cascade<Sums>,
   // Every item that has been added with a weight above zero. This is never stored.
   weighted: ProofOnly<List<Item>> = proof_only([]),
 }

@@ -74,7 +74,7 @@ fn sums_of(held: [Item], width: Size, log_cap: F64) -> Sums {
     every item: Item { result.items.count_of(item) == held.count_of(item) }
   }
 
-  var cascade = Cascade.new(width)
+  var cascade = Cascade<Sums>.new(width)
   for at, item in reverse held {
     invariant if log_cap == F64.infinity() {
       every each: Item { cascade.count_of(each) == held[at..].count_of(each) }

@@ -1,5 +1,6 @@
 // All that's remembered of a group of items: their weights, and the moments of each measurement.
 
+import ./cascade { Summary }
 import ./heaviest { Finite, Item }
 import ./moments { Moments }
 import ./weights { Weights }
@@ -14,33 +15,33 @@ pub type Sums {
   claim every item in @items { item.log_weight <= @weights.log_largest }
   claim @weights.is_empty() or any item in @items { item.log_weight == @weights.log_largest }
 
-// An empty group, for items that have `width` measurements.
-pub fn Sums.new(width: Size) -> Sums {
-  Sums { weights: Weights.empty(), columns: List.filled(width, Moments.single(0.0)) }
-}
-
-// The measurements have to be finite.
-pub fn Sums.add(edit self, log_weight: Finite, measurements: [F64]) {
-  require measurements.size == @columns.size
-
-  claim identical(@items, old @items + [Item { log_weight, measurements }])
-
-  @items = proof_only(@items + [Item { log_weight, measurements }])
-  mix = weights.mix(@weights, Weights.single(log_weight))
-  @weights = mix.weights
-  for i, measurement in measurements {
-    @columns[i] = moments.combine(@columns[i], Moments.single(measurement), mix)
+pub Sums is Summary {
+  fn new(width: Size) -> Sums {
+    Sums { weights: Weights.empty(), columns: List.filled(width, Moments.single(0.0)) }
   }
-}
 
-pub fn Sums.merge(edit self, other: Sums) {
-  require other.columns.size == @columns.size
+  fn width(self) -> Size { @columns.size }
 
-  claim identical(@items, old @items + other.items)
+  spec fn summed(self) -> [Item] { @items }
 
-  if other.weights.is_empty() { return }
-  @items = proof_only(@items + other.items)
-  mix = weights.mix(@weights, other.weights)
-  @weights = mix.weights
-  for i, column in other.columns { @columns[i] = moments.combine(@columns[i], column, mix) }
+  fn add(edit self, log_weight: Finite, measurements: [F64]) {
+    claim identical(@items, old @items + [Item { log_weight, measurements }])
+
+    @items = proof_only(@items + [Item { log_weight, measurements }])
+    mix = weights.mix(@weights, Weights.single(log_weight))
+    @weights = mix.weights
+    for i, measurement in measurements {
+      @columns[i] = moments.combine(@columns[i], Moments.single(measurement), mix)
+    }
+  }
+
+  fn merge(edit self, other: Sums) {
+    claim identical(@items, old @items + other.items)
+
+    if other.weights.is_empty() { return }
+    @items = proof_only(@items + other.items)
+    mix = weights.mix(@weights, other.weights)
+    @weights = mix.weights
+    for i, column in other.columns { @columns[i] = moments.combine(@columns[i], column, mix) }
+  }
 }
