@@ -1,12 +1,14 @@
-// Totals and weighted means from weights that are given as natural logarithms, for simulations
-// whose weights are too large or too small for a float.
+// Totals, weighted means and expectations from weights that are given as natural logarithms, for
+// simulations whose weights are too large or too small for a float.
 
 pub module
 
 import ./cascade { Cascade }
+import ./expectation { TermSums }
 import ./heaviest { Heaviest, are_heaviest, is_heaviest_first, is_ranked, win_ties }
 import ./report
 import ./sums { Sums }
+import ./terms
 import ./verdict
 
 pub type Few = heaviest.Few
@@ -17,6 +19,11 @@ pub type Warning = verdict.Warning
 pub type Report = report.Report
 pub type Estimate = report.Estimate
 pub type Mean = report.Mean
+pub type Expectations = expectation.Expectations
+pub type ExpectationVerdict = expectation.ExpectationVerdict
+pub type Expectation = expectation.Expectation
+pub type TooFewSamples = expectation.TooFewSamples
+pub type SignedLog = terms.SignedLog
 
 // Why a call was refused. A call that's refused changes nothing.
 pub type Problem =
@@ -26,6 +33,7 @@ pub type Problem =
   | wrong_few(Int)        // This holds the `few` that was expected.
   | too_many_items
   | no_weight
+  | no_items
 
 Problem is Shown {
   fn text(self) -> Text {
@@ -36,6 +44,7 @@ Problem is Shown {
       :wrong_few(few) => "an accumulator that's merged has to hold {few} aside, as this one does"
       :too_many_items => "the number of items doesn't fit in an Int"
       :no_weight => "no item has a weight above zero"
+      :no_items => "no item has been added"
     }
   }
 }
@@ -50,6 +59,11 @@ pub type Accumulator {
   held: Heaviest,
   // The items that aren't held, apart from those of zero weight.
   rest: Cascade<Sums>,
+  // The expectations' terms, for all of the items that have any weight, whether or not they're
+  // held.
+  terms: Cascade<TermSums>,
+  // How many items have zero weight.
+  weightless: Count,
   // Every item that has been added with a weight above zero. This is never stored.
   weighted: ProofOnly<List<Item>> = proof_only([]),
 }
@@ -60,13 +74,21 @@ pub type Accumulator {
   claim every item: Item {
     @held.items.count_of(item) + @rest.count_of(item) == @weighted.count_of(item)
   }
+  claim @terms.width == @width and @weighted.size + @weightless == @count
 
 // Each item will have `width` measurements, and the heaviest `few` items will be held aside.
 pub fn Accumulator.new(width: Size, few: Few = 10) -> Accumulator {
   claim result.count == 0 and result.width == width and result.held.few == few
   claim result.weighted.size == 0
 
-  Accumulator { width, count: 0, held: Heaviest.new(few), rest: Cascade.new(width) }
+  Accumulator {
+    width,
+    count: 0,
+    held: Heaviest.new(few),
+    rest: Cascade.new(width),
+    terms: Cascade.new(width),
+    weightless: 0,
+  }
 }
 
 // Adds one item. A log weight of minus infinity is a weight of zero, so that item is only counted.
@@ -95,8 +117,13 @@ pub fn Accumulator.add(edit self, log_weight: F64, measurements: [F64]) fails Pr
   if measurements.find_where(x => not x.is_finite()) is some(at) { fail :bad_measurement(at) }
   @count = @count.checked_add(1) else fail :too_many_items
 
-  if log_weight == -F64.infinity() { return }
+  if log_weight == -F64.infinity() {
+    @weightless += 1
+    return
+  }
+
   @weighted = proof_only(@weighted + [Item { log_weight, measurements }])
+  @terms.add(log_weight, measurements)
   if not @held.would_keep(log_weight, measurements) {
     @rest.add(log_weight, measurements)
   } else if @held.offer(Item { log_weight, measurements }) is some(displaced) {
@@ -119,6 +146,8 @@ pub fn Accumulator.merge(edit self, other: Accumulator) fails Problem {
   @count = @count.checked_add(other.count) else fail :too_many_items
 
   @weighted = proof_only(@weighted + other.weighted)
+  @weightless += other.weightless
+  @terms.merge(other.terms)
   @rest.merge(other.rest)
   for at, item in other.held.items {
     invariant are_heaviest(@held.items, @held.few, old @weighted + other.held.items[..at])
@@ -174,6 +203,13 @@ pub fn Accumulator.assess(self) -> Verdict fails Problem {
   found = report.of(@held.items, rest)
   proof cap_of_split(@weighted, @held.items, rest.items, found.log_cap)
   verdict.judge(found, @held.few)
+}
+
+// Gives the mean over all of the items of the weight, and of the weight times each measurement.
+// Each has its own verdict. More can be added later.
+pub fn Accumulator.expectations(self) -> Expectations fails Problem {
+  if @count == 0 { fail :no_items }
+  expectation.of(@terms.total(), @weightless, @held.few)
 }
 
 // The cap is the heaviest weight that's left out of `held`, or if none is, the last one in it.

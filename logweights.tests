@@ -25,6 +25,7 @@ fn expect_unchanged(after: Accumulator, before: Accumulator) {
   expect after.held == before.held
   expect after.rest.total().weights == before.rest.total().weights
   expect after.rest.total().columns == before.rest.total().columns
+  expect after.expectations() == before.expectations()
 }
 
 test "the README's example gives what it says, with ten items held" {
@@ -93,6 +94,7 @@ test message_for {
   :wrong_few(10)      => "an accumulator that's merged has to hold 10 aside, as this one does"
   :too_many_items     => "the number of items doesn't fit in an Int"
   :no_weight          => "no item has a weight above zero"
+  :no_items           => "no item has been added"
 }
 
 test "a mean and its error match a calculation by hand, at any scale" {

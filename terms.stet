@@ -11,6 +11,14 @@ import ./moments { norm }
 // natural logarithm of its size.
 pub type SignedLog = zero | positive(Finite) | negative(Finite)
 
+// This is none for zero, which has no logarithm.
+pub fn SignedLog.log_size(self) -> Finite? {
+  match self {
+    :zero => none
+    :positive(log) | :negative(log) => log
+  }
+}
+
 // The factors are kept apart, since a large log weight would round ln |measurement| away.
 type Term { log_weight: F64, measurement: F64 }
 

@@ -36,7 +36,7 @@ pub spec fn Verdict.report(self) -> Report {
 
 // If `few` items carry half of a sum, it has at most 4 * few effective samples. Asking for a
 // quarter more than that means that rounding can't let such a sum through.
-fn is_too_few(effective_samples: F64, few: Few) -> Bool { effective_samples < 5.0 * F64(few) }
+pub fn is_too_few(effective_samples: F64, few: Few) -> Bool { effective_samples < 5.0 * F64(few) }
 
 pub fn judge(take report: Report, few: Few) -> Verdict {
   claim identical(result.report(), old report)

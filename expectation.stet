@@ -1,0 +1,98 @@
+// The mean of the terms over all of the items, which for a rare event is its chance.
+
+import ./cascade { Summary }
+import ./heaviest { Few, Finite, Item }
+import ./terms { SignedLog, Terms }
+import ./verdict { is_too_few }
+
+pub data Expectation {
+  value: SignedLog,
+  // One standard error, if the items are independent. It's never negative.
+  error: SignedLog,
+  // The error over the value's size. It's none if the value is zero, or if this would overflow.
+  relative_error: Finite?,
+  // How many items the value rests on.
+  effective_samples: Finite,
+}
+
+// The warning for an expectation that rests on only this many samples.
+pub data TooFewSamples { samples: Finite }
+
+TooFewSamples is Shown {
+  fn text(self) -> Text {
+    "the expectation rests on only {@samples.to_fixed(1)} samples"
+  }
+}
+
+// An expectation comes inside its verdict, so that a caller can't overlook the warning.
+pub type ExpectationVerdict = balanced(Expectation) | dominated(Expectation, TooFewSamples)
+
+pub fn ExpectationVerdict.ignoring_warnings(self) -> Expectation {
+  match self {
+    :balanced(expectation) | :dominated(expectation, _) => expectation
+  }
+}
+
+pub data Expectations {
+  // The expectation of the weight alone.
+  weight: ExpectationVerdict,
+  // One for each measurement, in the order that they were given.
+  measurements: List<ExpectationVerdict>,
+}
+
+// The terms of each expectation, for a group of items.
+pub type TermSums {
+  weight: Terms,
+  columns: List<Terms>,
+  // The items that have been summed. This is never stored.
+  items: ProofOnly<List<Item>> = proof_only([]),
+}
+
+pub TermSums is Summary {
+  fn new(width: Size) -> TermSums {
+    TermSums { weight: Terms.zeros(0), columns: List.filled(width, Terms.zeros(0)) }
+  }
+
+  fn width(self) -> Size { @columns.size }
+
+  spec fn summed(self) -> [Item] { @items }
+
+  fn add(edit self, log_weight: Finite, measurements: [F64]) {
+    @items = proof_only(@items + [Item { log_weight, measurements }])
+    @weight = terms.combine(@weight, Terms.single(log_weight, 1.0))
+    for i, measurement in measurements {
+      @columns[i] = terms.combine(@columns[i], Terms.single(log_weight, measurement))
+    }
+  }
+
+  fn merge(edit self, other: TermSums) {
+    @items = proof_only(@items + other.items)
+    @weight = terms.combine(@weight, other.weight)
+    for i, column in other.columns { @columns[i] = terms.combine(@columns[i], column) }
+  }
+}
+
+// `weighted` sums up the items that have any weight, and `weightless` counts the others.
+pub fn of(weighted: TermSums, weightless: Int, few: Few) -> Expectations {
+  zeros = Terms.zeros(weightless)
+  Expectations {
+    weight: judge(terms.combine(weighted.weight, zeros), few),
+    measurements: weighted.columns.map(column => judge(terms.combine(column, zeros), few)),
+  }
+}
+
+fn judge(all: Terms, few: Few) -> ExpectationVerdict {
+  samples = all.effective_samples()
+  found = Expectation {
+    value: all.value(),
+    error: all.error(),
+    relative_error: all.relative_error(),
+    effective_samples: samples,
+  }
+
+  if is_too_few(samples, few) {
+    :dominated(found, TooFewSamples { samples })
+  } else {
+    :balanced(found)
+  }
+}
