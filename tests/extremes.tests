@@ -4,7 +4,7 @@ import logweights { Estimate }
 import random
 import ./runs { Run, Sample, accumulate, width }
 
-fn shifted(samples: [Sample], shift: F64) -> List<Sample> {
+pub fn shifted(samples: [Sample], shift: F64) -> List<Sample> {
   samples.map(sample => Sample { ..sample, log_weight: sample.log_weight + shift })
 }
 
@@ -51,7 +51,7 @@ fn extreme_numbers(edit rng: random.Rng) -> List<F64> {
     .flat_map(x => if rng.chance(0.7) { [x, -x] } else { [x, x] })
 }
 
-fn extreme_samples(seed: u32, size: Size) -> List<Sample> {
+pub fn extreme_samples(seed: u32, size: Size) -> List<Sample> {
   var rng = random.new(seed)
   log_weights = extreme_numbers(edit rng)
   values = extreme_numbers(edit rng)

@@ -202,6 +202,24 @@ test "a mean is flagged once a few items take it over, whatever the others' sign
     .any(warning => warning is :thin_mean(at, _) and at == column)
 }
 
+test "an expectation is flagged once a few items take it over, and the others' aren't" (
+  seed: u32,
+  few: Few,
+) {
+  var rng = random.new(seed)
+  var all = crowd(edit rng)
+  before = accumulate(all, seed, few).expectations()
+  expect before.weight is :balanced(_)
+    and before.measurements.all(verdict => verdict is :balanced(_))
+
+  column = rng.below(width)
+  all += giants(edit rng, all, column, few)
+  rng.shuffle(edit all)
+  for at, verdict in accumulate(all, seed, few).expectations().measurements {
+    expect (verdict is :dominated(_, _)) == (at == column)
+  }
+}
+
 test "under five times `few` items are always flagged, whatever they are" (
   items: List<(F64, F64)>,
 ) {

@@ -14,7 +14,7 @@ const smallest_exact = 1e-307
 
 // The log weights lie around a few levels. A measurement is either of any size at all, or of one
 // that makes up for its item's weight, so that light items matter as much as heavy ones.
-fn wide_samples(seed: u32, size: Size) -> List<Sample> {
+pub fn wide_samples(seed: u32, size: Size) -> List<Sample> {
   var rng = random.new(seed)
   depths = List.filled_by(1 + rng.below(3), _ => 1400.0 * rng.float())
   log_size = 1400.0 * rng.float() - 700.0
