@@ -1,7 +1,7 @@
 // Feeds millions of items through the package, in orders that are hard on its rounding, and
 // compares the results with exact formulas.
 
-import logweights { Accumulator }
+import logweights { Accumulator, ExpectationVerdict }
 
 const items = 10_000_000
 const items_per_run = 25
@@ -13,6 +13,22 @@ fn check(what: Str, actual: F64, expected: F64) {
   if not actual.is_near(expected, 1e-13 * expected.abs()) {
     fail Inaccurate { what, actual, expected }
   }
+}
+
+// `sum` and `squares` add up the terms and their squares.
+fn check_expectation(verdict: ExpectationVerdict, sum: F64, squares: F64) {
+  :balanced(found) = verdict else panic("a million items aren't too few")
+  (:positive(log_value), :positive(log_error), some(relative_error)) = (
+    found.value,
+    found.error,
+    found.relative_error,
+  ) else panic("the terms are positive, and they vary")
+
+  scatter = (squares - sum * sum / F64(items)).sqrt()
+  check("expectation", log_value.exp(), sum / F64(items))
+  check("expectation's error", log_error.exp(), scatter / F64(items))
+  check("relative error", relative_error, scatter / sum)
+  check("expectation's samples", found.effective_samples, sum * sum / squares)
 }
 
 // Whether the items go into one accumulator, or into short runs that are merged. In that case, each
@@ -53,6 +69,14 @@ fn check_series(route: Route, is_rising: Bool) {
   check("effective samples", report.estimate.effective_samples, total * total / squares)
   check("mean", report.estimate.means[0].value, mean_rank)
   check("heaviest share", report.heaviest_share, share_of_ten)
+
+  // This is the sum of an endless series, but the terms past the last item don't reach 1e-14 of it.
+  decay = (-2.0 * step).exp()
+  rank_squares = decay * (1.0 + decay) / (-(-2.0 * step).expm1()).powi(3)
+
+  expectations = accumulator.expectations()
+  check_expectation(expectations.weight, total, squares)
+  check_expectation(expectations.measurements[0], total * mean_rank, rank_squares)
 }
 
 fn main() {
