@@ -5,7 +5,7 @@
 // The numbers are drawn around an aim, and weighted to make up for it. A good aim spreads the
 // weight over many draws. A poor one leaves it to a few lucky ones, and is flagged.
 
-import logweights { Accumulator, Estimate }
+import logweights { Accumulator, Estimate, Expectation }
 import random
 
 const threshold = 40.0
@@ -25,10 +25,17 @@ fn simulate_run(aim: F64, run: Int) -> Accumulator {
   accumulator
 }
 
-fn describe(estimate: Estimate, draws: Int) -> Text {
-  log_chance = estimate.log_total - F64(draws).ln()
+fn describe_chance(chance: Expectation) -> Text {
+  if chance.value is :positive(log) and chance.relative_error is some(ratio) {
+    "chance e^{log.to_fixed(3)} ± {(100.0 * ratio).to_fixed(1)}%"
+  } else {
+    "chance 0"
+  }
+}
+
+fn describe_overshoot(estimate: Estimate) -> Text {
   overshoot = estimate.means[0]
-  "chance e^{log_chance.to_fixed(3)}, overshoot {overshoot.value.to_fixed(4)} ± {overshoot.error.to_fixed(4)}"
+  "overshoot {overshoot.value.to_fixed(4)} ± {overshoot.error.to_fixed(4)}"
 }
 
 fn main() {
@@ -37,15 +44,27 @@ fn main() {
     for run in 0..runs { all.merge(simulate_run(aim, run)) }
 
     Console.print("Aiming at {aim}:")
+
+    // Only the hits have any weight, so the chance is the expectation of the weight alone.
+    match all.expectations().weight {
+      :balanced(chance) => Console.print("  {describe_chance(chance)}")
+      :dominated(chance, warning) =>
+        Console.print("  {describe_chance(chance)} (warning: {warning})")
+    }
+
     match all.assess() {
       :balanced(report) => {
-        Console.print("  {describe(report.estimate, all.count)}")
+        Console.print("  {describe_overshoot(report.estimate)}")
         Console.print("  from {report.estimate.effective_samples.round()} effective samples")
       }
       :dominated(report, warnings) => {
         for warning in warnings { Console.print("  warning: {warning}") }
-        Console.print("  plain:  {describe(report.estimate, all.count)}")
-        Console.print("  capped: {describe(report.capped, all.count)}")
+        Console.print("  plain:  {describe_overshoot(report.estimate)}")
+
+        log_capped = report.capped.log_total - F64(all.count).ln()
+        Console.print(
+          "  capped: {describe_overshoot(report.capped)}, chance e^{log_capped.to_fixed(3)}"
+        )
       }
     }
   }
