@@ -74,6 +74,8 @@ pub TermSums is Summary {
 
 // `weighted` sums up the items that have any weight, and `weightless` counts the others.
 pub fn of(weighted: TermSums, weightless: Int, few: Few) -> Expectations {
+  claim result.measurements.size == weighted.width() and are_well_judged(result, few)
+
   zeros = Terms.zeros(weightless)
   Expectations {
     weight: judge(terms.combine(weighted.weight, zeros), few),
@@ -82,6 +84,8 @@ pub fn of(weighted: TermSums, weightless: Int, few: Few) -> Expectations {
 }
 
 fn judge(all: Terms, few: Few) -> ExpectationVerdict {
+  claim is_well_judged(result, few)
+
   samples = all.effective_samples()
   found = Expectation {
     value: all.value(),
@@ -95,4 +99,24 @@ fn judge(all: Terms, few: Few) -> ExpectationVerdict {
   } else {
     :balanced(found)
   }
+}
+
+pub spec fn are_well_judged(all: Expectations, few: Few) -> Bool {
+  is_well_judged(all.weight, few)
+    and every verdict in all.measurements { is_well_judged(verdict, few) }
+}
+
+// Its own samples decide the verdict, and nothing else does. The warning gives them.
+spec fn is_well_judged(verdict: ExpectationVerdict, few: Few) -> Bool {
+  match verdict {
+    :balanced(found) => found.effective_samples >= 5.0 * F64(few) and makes_sense(found)
+    :dominated(found, warning) => found.effective_samples < 5.0 * F64(few)
+      and warning.samples == found.effective_samples
+      and makes_sense(found)
+  }
+}
+
+// An error is never negative, and a value of zero is never given a stand-in for a relative error.
+spec fn makes_sense(found: Expectation) -> Bool {
+  found.error is not :negative(_) and (found.value is not :zero or found.relative_error is none)
 }

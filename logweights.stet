@@ -74,7 +74,9 @@ pub type Accumulator {
   claim every item: Item {
     @held.items.count_of(item) + @rest.count_of(item) == @weighted.count_of(item)
   }
+  // Each item is either among the expectations' terms or counted as having no weight, exactly once.
   claim @terms.width == @width and @weighted.size + @weightless == @count
+  claim every item: Item { @terms.count_of(item) == @weighted.count_of(item) }
 
 // Each item will have `width` measurements, and the heaviest `few` items will be held aside.
 pub fn Accumulator.new(width: Size, few: Few = 10) -> Accumulator {
@@ -208,6 +210,10 @@ pub fn Accumulator.assess(self) -> Verdict fails Problem {
 // Gives the mean over all of the items of the weight, and of the weight times each measurement.
 // Each has its own verdict. More can be added later.
 pub fn Accumulator.expectations(self) -> Expectations fails Problem {
+  claim fails == (@count == 0)
+  claim if succeeds { result.measurements.size == @width }
+  claim if succeeds { expectation.are_well_judged(result, @held.few) }
+
   if @count == 0 { fail :no_items }
   expectation.of(@terms.total(), @weightless, @held.few)
 }
