@@ -29,6 +29,3 @@ None.
 - If a measurement's weighted terms are so small that √(Σw²x² / Σw²) is under about 4.5e-308, a float can no longer compare them, so its mean has 0 effective samples and is flagged. Its expectation has no such limit.
 - A result that's exactly on a threshold can fall on either side by rounding. With exactly `5 * few` events among equal weights, the order of the items decides whether their mean is flagged.
 - Every warning that applies is given, in the order of README.md's table, and thin means in the order of their measurements.
-- An expectation is over every item: one of zero weight counts with a term of zero, and a held one counts uncapped. The call is refused only if there are no items.
-- An expectation is flagged only when its own terms amount to under `5 * few` samples. If they're all zero, it's zero, with an error of zero and 0 samples.
-- An expectation has no relative error if its value is zero, or if the ratio is too large for a float. Terms that cancel may leave a trace of rounding, of either sign, in place of zero.

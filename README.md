@@ -1,5 +1,5 @@
 # logweights
-A Stet package for totals and weighted means when the weights are too large or too small for a float, as in simulations of rare events. You give it each item's log weight and measurements. It gives back the log total, means with errors, the effective number of samples and an estimate with the heaviest weights capped, and it flags a result that too few items carry.
+A Stet package for totals and weighted means when the weights are too large or too small for a float, as in simulations of rare events. You give it each item's log weight and measurements. It gives back the log total, means with errors, the effective number of samples and an estimate with the heaviest weights capped. It also gives expectations, such as a rare event's chance, with their errors. It flags a result that too few items carry.
 
 Add it with `stet add PATH/TO/THIS/FOLDER local/logweights`.
 
@@ -24,7 +24,7 @@ fn main() {
 }
 ```
 
-That prints `log total -4993.55` and `mean 0.418 ± 0.009`. demo/main.stet estimates a chance of e^-804 from merged runs, once well and once badly. Build it with `stet build demo/main.stet -o tmp/demo`, and run `tmp/demo`.
+That prints `log total -4993.55` and `mean 0.418 ± 0.009`. demo/main.stet estimates a chance of e^-804 and its error from merged runs, once well and once badly. Build it with `stet build demo/main.stet -o tmp/demo`, and run `tmp/demo`.
 
 ## Calls
 | Call | What it does |
@@ -34,8 +34,11 @@ That prints `log total -4993.55` and `mean 0.418 ± 0.009`. demo/main.stet estim
 | `merge(other)` | Adds all of another accumulator's items. Its `width` and `few` have to be the same. |
 | `count` | The number of items so far. The log of the mean weight is `log_total - ln(count)`. |
 | `assess()` | Returns `:balanced(report)` or `:dominated(report, warnings)`, and fails if no item has any weight. `ignoring_warnings()` takes the report out of either. |
+| `expectations()` | Returns the expectation of the `weight` alone, and a list of those of the `measurements`, in order. Each has its own verdict. It fails with `:no_items` if nothing has been added. |
 
-Adding an item takes a few tens of nanoseconds, and up to `few` more steps if it has to be held. A merge takes up to `few`² steps. Memory grows only with the logarithm of the count.
+Neither `assess` nor `expectations` changes anything, so you can add or merge more afterwards.
+
+Adding an item takes about 70 ns, plus about 40 ns for each measurement, and up to `few` more steps if it has to be held. Log weights that are hundreds apart can double that. The expectations are half to two thirds of the cost, whether or not you ask for them, since each takes an exponential of its own. An item of zero weight costs almost nothing. A merge takes up to `few`² steps. Memory grows only with the logarithm of the count.
 
 ## The report
 | Field | What it is |
@@ -59,12 +62,59 @@ A result is flagged if any `few` items carry half of the weight, or half of a me
 
 A balanced verdict is about the items that you added. It can't tell that your simulation never reached some heavier ones.
 
+## Expectations
+A mean divides by the total weight, and an expectation divides by the number of items.
+
+- **Use an expectation** for a chance, or for any average under the real distribution that may be too small or too large for a float. One accumulator serves many events: measure 1 or 0 for each. Items that measure zero never drown it, whatever they weigh.
+- **Use a mean** if you only know the weights up to a constant factor, or want an average given that an event happened, such as the demo's overshoot.
+
+**An expectation needs correctly normalised weights, and every draw added.** Each weight has to be the real density over the density that you drew from, with all of their constants. A draw that misses has to be added too, with a measurement of 0 or a log weight of minus infinity. A factor that's left out, or a miss that's skipped, changes the answer, and no verdict can tell.
+
+```stet
+import local/logweights { Accumulator }
+import random
+
+fn main() {
+  // The chance that a standard normal number is above 300, from draws around 300.
+  var rng = random.new(1), accumulator = Accumulator.new(width: 1)
+  for _ in 0..100_000 {
+    x = 300.0 + rng.normal()
+    accumulator.add(300.0 * (150.0 - x), [if x > 300.0 { 1.0 } else { 0.0 }])
+  }
+
+  match accumulator.expectations().measurements[0] {
+    :balanced(chance) => {
+      if chance.value is :positive(log) and chance.relative_error is some(ratio) {
+        Console.print("chance e^{log.to_fixed(2)} ± {(100.0 * ratio).to_fixed(0)}%")
+      }
+    }
+    :dominated(_, warning) => Console.print("warning: {warning}")
+  }
+}
+```
+
+That prints `chance e^-45006.71 ± 6%`, and the true chance is e^-45006.62.
+
+An item's term is its weight times the measurement, or just its weight. All n items count: one of zero weight has a term of zero, and a held one isn't capped.
+
+| Field | What it is |
+|-|-|
+| `value` | Σ term / n, as `:positive(log)` or `:negative(log)` with the natural logarithm of its size, or else `:zero`. `log_size()` gives that logarithm, or none. |
+| `error` | √Σ(term − value)² / n, as `:positive(log)` or `:zero`. It's one standard error for independent items. |
+| `relative_error` | The error over the value's size. It's none if the value is zero, or if the ratio is too large for a float. |
+| `effective_samples` | How many items it rests on, by the same formula as a mean's. It's 0 if all of the terms are zero. |
+
+The verdict is `:dominated(expectation, warning)` if it rests on fewer than `5 * few` samples, and `warning.samples` gives them. Otherwise it's `:balanced(expectation)`, even if the report or another expectation is flagged. `ignoring_warnings()` takes the expectation out of either.
+
+Terms that cancel may leave a trace of rounding, of either sign, in place of `:zero`. Terms that are nearly equal give their small error, down to the last bit of their measurements or log weights. But if their log weights are far apart, and their measurements make up for it, they're only told apart to about 1e-16 times that gap.
+
 ## What's proved and what's tested
 Proved:
 - `add` and `merge` never panic, and never change `width` or `few`.
 - The count is exact through adds and merges.
 - An item or a merge is refused exactly when it's invalid as described above, or the count would pass 2^63 − 1. A refusal changes nothing.
 - Each item that has any weight is either held or passed to the sums, exactly once, through any adds and merges. The proof follows a list of the items beside the sums. What the arithmetic does with them is only tested, and so is making each estimate from the right sums.
+- Each item is either passed to the expectations' sums or counted as having no weight, exactly once, whether or not it's held. What the arithmetic does with those is only tested.
 
 Proved, for calls of `assess` that don't panic:
 - It fails exactly when no item has any weight.
@@ -73,7 +123,12 @@ Proved, for calls of `assess` that don't panic:
 - Both estimates have `width` means.
 - A report is called balanced exactly when its own numbers pass all three thresholds. Otherwise it has just the warnings that apply, in the table's order, each with the report's own number. For `thin_mean`, that's the smaller of the plain and the capped mean's. Working out those numbers is only tested.
 
-Checked at run time: every number that's worked out for a report is finite. An overflow would panic in `assess`, and not give a wrong answer.
+Proved, for calls of `expectations` that don't panic:
+- It fails exactly when there are no items. Otherwise `measurements` has `width` entries. Their order is only tested.
+- An expectation is flagged exactly when its own samples are under `5 * few`, and the warning gives them. Working out the samples is only tested.
+- An error is never negative, and a value of zero has no relative error.
+
+Checked at run time: every number that's worked out for a report or an expectation is finite. An overflow would panic in `assess` or `expectations`, and not give a wrong answer.
 
 Only tested:
 - Nothing overflows, on mixtures of the largest and smallest floats.
@@ -82,3 +137,7 @@ Only tested:
 - Both estimates and `heaviest_share` match them too when runs of up to 33,000 items are merged. So does the plain estimate when a run is doubled 54 times.
 - In runs of ten million items, the total, the mean, the weights' effective samples and `heaviest_share` keep 13 digits. That holds for one accumulator, and for 400,000 merges in either direction.
 - A result is flagged whenever `few` items carry half of the weight or half of a mean, as described under Warnings. A thousand items with similar weights and normal measurements aren't flagged, even if their mean is zero.
+- The expectations match the textbook formulas to 1e-11 of their own terms' size, on runs of up to 256 items, however they're split and merged. That includes the largest and smallest floats, items of any weight that measure zero, and runs that are doubled 54 times. In the runs of ten million items, they keep 13 digits.
+- Terms that differ only in their last bits give their error to 11 digits.
+- A shift that doesn't round moves an expectation's logarithms, and changes no bit of the rest.
+- An expectation is flagged whenever `few` items carry half of it, in the same sense as for a mean.

@@ -173,6 +173,17 @@ test "one run gives the chances of two rare events, though the misses outweigh t
   }
 }
 
+test "the README's example of a chance gives what it says" {
+  var rng = random.new(1), accumulator = Accumulator.new(width: 1)
+  for _ in 0..100_000 {
+    x = 300.0 + rng.normal()
+    accumulator.add(300.0 * (150.0 - x), [if x > 300.0 { 1.0 } else { 0.0 }])
+  }
+
+  chance = balanced(accumulator.expectations().measurements[0])
+  expect reads(log_of(chance.value), "-45006.71") and reads(chance.relative_error, "0.06")
+}
+
 fn warning_for_equal_items(copies: Int, few: Int) -> Text? {
   match copies_of(copies, -900.0, [], few).expectations().weight {
     :balanced(_) => none
