@@ -72,6 +72,13 @@ test "a measurement can make up for a weight that's too small for a float" {
   expect is_close(terms.effective_samples(), (1.0 + ratio).powi(2) / (1.0 + ratio * ratio))
 }
 
+test "a term keeps its digits on both sides of where its weight stops fitting in a float" {
+  depth = F64(each(690..=750))
+  terms = terms_of([(0.0, F64(-700).exp()), (-depth, (depth - 700.0).exp()), (0.0, 0.0)])
+  expect is_close(terms.relative_error(), 1.0 / F64(6).sqrt())
+  expect terms.value() is :positive(log) and is_close(log, F64(2.0 / 3.0).ln() - 700.0)
+}
+
 test "a relative error is absent if the terms cancel, or leave too little for a float" {
   cancelled = terms_of([(0.0, 1.0), (0.0, -1.0)])
   expect cancelled.value() == :zero and cancelled.relative_error() is none
