@@ -1,7 +1,7 @@
 # Notes
 
 ## Open questions
-None.
+- Is it right to refuse a merge that would lose one of the heaviest items? A run keeps only sums of the items that it doesn't hold aside. So if it holds fewer than the receiver, an item that the receiver would have to report may be gone. Accepting every merge would break rule 4, so just those merges are refused. That's usual when a run that holds 10 goes into a similar one that holds 30, and certain when a run that has summed anything goes into a new accumulator that holds more. The other direction always works. The alternatives are to report fewer heaviest items after such a merge, or to let a run hold more than it reports.
 
 ## Rules that must always hold
 1. Finite log weights never overflow: whatever finite numbers I put in, every number that I get back is finite.
@@ -14,8 +14,12 @@ None.
 8. Each item that has any weight is in the result exactly once.
 9. An expectation and its error are finite, and what exact arithmetic gives apart from rounding, however I split and merge my runs. Items that measure zero never drown it, whatever they weigh.
 10. An expectation that too few items carry is always flagged.
+11. A merge never changes the number that my accumulator was set up to hold aside, and its verdicts go by that number.
+12. The plain total, means and expectations don't depend on how many items each run held aside, apart from rounding.
 
 ## Other rules
+- A merge is refused for what the other run holds aside only if an item that it summed belongs among the receiver's heaviest, and no held item can take its place. One can if it has the same weight and measurements.
+- If a merge is wrong in several ways, it's refused for the number of measurements first, then for the count, and then for what's held aside.
 - Too few items is `few`, which is 10 unless the caller changes it. They dominate when they carry half of the weight, of a mean or of an expectation. Anything with under `5 * few` effective samples is flagged too.
 - When measurements have both signs, any item is half of a mean or an expectation that's close enough to zero. So to carry it, the few also have to carry half of Σw²x², or else half of Σw|x|. That errs toward flagging: normal measurements around zero need about 150 items of equal weight to be balanced, and a few thousand if the log weights have a standard deviation of 1.
 - A measurement that's always zero is flagged, since "0 ± 0" for an event that no item saw would mislead.
