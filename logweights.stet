@@ -41,7 +41,7 @@ Problem is Shown {
       :bad_log_weight => "a log weight has to be finite, or minus infinity for a weight of zero"
       :bad_measurement(at) => "measurement {at} isn't finite"
       :wrong_width(width) => "each item needs {width.with_noun("measurement", "measurements")}"
-      :wrong_few(few) => "an accumulator that's merged has to hold {few} aside, as this one does"
+      :wrong_few(few) => "an accumulator that's merged has to hold at least {few} aside"
       :too_many_items => "the number of items doesn't fit in an Int"
       :no_weight => "no item has a weight above zero"
       :no_items => "no item has been added"
@@ -135,7 +135,7 @@ pub fn Accumulator.add(edit self, log_weight: F64, measurements: [F64]) fails Pr
 
 // Adds all of the other accumulator's items, as when runs were made side by side.
 pub fn Accumulator.merge(edit self, other: Accumulator) fails Problem {
-  spec is_alike = other.width == old @width and other.held.few == old @held.few
+  spec is_alike = other.width == old @width and other.held.few >= old @held.few
 
   claim never panics
   claim succeeds == (is_alike and old @count + other.count <= Int.max_value())
@@ -144,7 +144,7 @@ pub fn Accumulator.merge(edit self, other: Accumulator) fails Problem {
   claim if succeeds { identical(@weighted, old @weighted + other.weighted) }
 
   if other.width != @width { fail :wrong_width(@width) }
-  if other.held.few != @held.few { fail :wrong_few(@held.few) }
+  if other.held.few < @held.few { fail :wrong_few(@held.few) }
   @count = @count.checked_add(other.count) else fail :too_many_items
 
   @weighted = proof_only(@weighted + other.weighted)

@@ -91,7 +91,7 @@ test message_for {
   :bad_measurement(2) => "measurement 2 isn't finite"
   :wrong_width(1)     => "each item needs 1 measurement"
   :wrong_width(3)     => "each item needs 3 measurements"
-  :wrong_few(10)      => "an accumulator that's merged has to hold 10 aside, as this one does"
+  :wrong_few(10)      => "an accumulator that's merged has to hold at least 10 aside"
   :too_many_items     => "the number of items doesn't fit in an Int"
   :no_weight          => "no item has a weight above zero"
   :no_items           => "no item has been added"

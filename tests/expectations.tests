@@ -5,7 +5,7 @@ import random
 
 const zero_weight = -F64.infinity()
 
-fn copies_of(copies: Int, log_weight: F64, measurements: [F64], few: Int = 10) -> Accumulator {
+pub fn copies_of(copies: Int, log_weight: F64, measurements: [F64], few: Int = 10) -> Accumulator {
   var accumulator = Accumulator.new(measurements.size, few)
   for _ in 0..copies { accumulator.add(log_weight, measurements) }
   accumulator
@@ -15,24 +15,24 @@ fn add_copies(edit accumulator: Accumulator, copies: Int, log_weight: F64, measu
   for _ in 0..copies { accumulator.add(log_weight, measurements) }
 }
 
-fn balanced(verdict: ExpectationVerdict) -> Expectation {
+pub fn balanced(verdict: ExpectationVerdict) -> Expectation {
   :balanced(found) = verdict else panic("it shouldn't be flagged: {verdict}")
   found
 }
 
-fn flagged(verdict: ExpectationVerdict) -> Expectation {
+pub fn flagged(verdict: ExpectationVerdict) -> Expectation {
   :dominated(found, warning) = verdict else panic("it should be flagged: {verdict}")
   expect warning == TooFewSamples { samples: found.effective_samples }
   found
 }
 
 // Whether the number rounds to just these digits.
-fn reads(number: F64?, digits: Str) -> Bool {
+pub fn reads(number: F64?, digits: Str) -> Bool {
   places = digits.cut('.').1?.size else 0
   number is some(x) and x.to_fixed(places) == digits
 }
 
-fn log_of(number: SignedLog) -> F64 {
+pub fn log_of(number: SignedLog) -> F64 {
   :positive(log) = number else panic("{number} should be positive")
   log
 }
