@@ -13,19 +13,11 @@ pub type Heaviest { pub readonly few: Few, pub readonly items: List<Item> }
 
 pub fn Heaviest.new(few: Few) -> Heaviest { Heaviest { few, items: [] } }
 
-// Whether `offer` would keep this item. Most items aren't kept, and this spares them a copy.
-pub fn Heaviest.would_keep(self, log_weight: Finite, measurements: [F64]) -> Bool {
-  spec item = Item { log_weight, measurements }
-
-  claim result or every floor: F64 {
-    if log_weight >= floor { reaching(@items, floor) == @few }
-  }
-
-  claim result or not is_finite(item) or every bar: Item {
-    if ranks_at_least(item, bar) { ranking(@items, bar) == @few }
-  }
-
-  @items.size < @few or outranks(log_weight, measurements, @items[@items.size - 1])
+// Whether `offer` would keep this item, after it's been given `behind` others that rank as high.
+pub fn Heaviest.would_keep(self, item: Item, behind: Size) -> Bool {
+  places = @few - behind
+  if places <= 0 { return false }
+  @items.size < places or outranks(item.log_weight, item.measurements, @items[places - 1])
 }
 
 // Puts the item in its place, and returns the lightest if there's now one too many.
@@ -58,6 +50,11 @@ pub fn Heaviest.offer(edit self, take item: Item) -> Item? {
   @items.insert(at, item)
 
   if @items.size > @few { @items.pop() } else { none }
+}
+
+// Whether this item outranks the best one so far, or there isn't one yet.
+pub fn beats(log_weight: Finite, measurements: [F64], best: Item?) -> Bool {
+  if best is some(item) { outranks(log_weight, measurements, item) } else { true }
 }
 
 // Measurements break a tie, so that what's kept doesn't depend on the order of adds and merges.
@@ -120,6 +117,11 @@ pub spec fn ranking(items: [Item], bar: Item) -> Int {
 // Like `are_heaviest`, but the line can also be drawn between items that weigh the same.
 pub spec fn win_ties(held: [Item], few: Int, all: [Item]) -> Bool {
   every bar: Item { ranking(held, bar) == min(few, ranking(all, bar)) }
+}
+
+// Whether the heaviest `few` of `all` can be picked from this `part` of them.
+pub spec fn include_heaviest(part: [Item], few: Int, all: [Item]) -> Bool {
+  every bar: Item { ranking(part, bar) >= min(few, ranking(all, bar)) }
 }
 
 proof fn ranks_chain(a: Item, b: Item, c: Item) {

@@ -5,7 +5,7 @@ pub module
 
 import ./cascade { Cascade }
 import ./expectation { TermSums }
-import ./heaviest { Heaviest, are_heaviest, is_heaviest_first, is_ranked, win_ties }
+import ./heaviest { Heaviest, are_heaviest, beats, is_heaviest_first, is_ranked, win_ties }
 import ./report
 import ./sums { Sums }
 import ./terms
@@ -30,7 +30,7 @@ pub type Problem =
   | bad_log_weight
   | bad_measurement(Int)  // This holds the measurement's position.
   | wrong_width(Int)      // This holds the number of measurements that was expected.
-  | wrong_few(Int)        // This holds the `few` that was expected.
+  | wrong_few(Int)        // This holds the `few` that the other accumulator would have needed.
   | too_many_items
   | no_weight
   | no_items
@@ -41,7 +41,8 @@ Problem is Shown {
       :bad_log_weight => "a log weight has to be finite, or minus infinity for a weight of zero"
       :bad_measurement(at) => "measurement {at} isn't finite"
       :wrong_width(width) => "each item needs {width.with_noun("measurement", "measurements")}"
-      :wrong_few(few) => "an accumulator that's merged has to hold at least {few} aside"
+      :wrong_few(few) =>
+        "an item that the other accumulator didn't hold aside belongs among the heaviest {few}"
       :too_many_items => "the number of items doesn't fit in an Int"
       :no_weight => "no item has a weight above zero"
       :no_items => "no item has been added"
@@ -59,6 +60,8 @@ pub type Accumulator {
   held: Heaviest,
   // The items that aren't held, apart from those of zero weight.
   rest: Cascade<Sums>,
+  // The heaviest of those. It decides whether an accumulator that holds more can take this one in.
+  runner_up: Item?,
   // The expectations' terms, for all of the items that have any weight, whether or not they're
   // held.
   terms: Cascade<TermSums>,
@@ -88,6 +91,7 @@ pub fn Accumulator.new(width: Size, few: Few = 10) -> Accumulator {
     count: 0,
     held: Heaviest.new(few),
     rest: Cascade.new(width),
+    runner_up: none,
     terms: Cascade.new(width),
     weightless: 0,
   }
@@ -126,27 +130,50 @@ pub fn Accumulator.add(edit self, log_weight: F64, measurements: [F64]) fails Pr
 
   @weighted = proof_only(@weighted + [Item { log_weight, measurements }])
   @terms.add(log_weight, measurements)
-  if not @held.would_keep(log_weight, measurements) {
-    @rest.add(log_weight, measurements)
-  } else if @held.offer(Item { log_weight, measurements }) is some(displaced) {
-    @rest.add(displaced.log_weight, displaced.measurements)
+  hold_or_sum(edit @held, edit @rest, edit @runner_up, log_weight, measurements)
+}
+
+// Holds the item if it's among the heaviest, and sums whichever item is then left out.
+inline fn hold_or_sum(
+  edit held: Heaviest,
+  edit rest: Cascade<Sums>,
+  edit runner_up: Item?,
+  log_weight: Finite,
+  measurements: [F64],
+) {
+  // Most items don't even beat the runner-up, and this spares them a copy.
+  if not beats(log_weight, measurements, runner_up) {
+    rest.add(log_weight, measurements)
+  } else if held.offer(Item { log_weight, measurements }) is some(displaced) {
+    rest.add(displaced.log_weight, displaced.measurements)
+    runner_up = displaced
   }
 }
 
-// Adds all of the other accumulator's items, as when runs were made side by side.
+// Adds all of the other accumulator's items, as when runs were made side by side. This one keeps
+// its own `few`. An item can't be taken back out of the sums, so the merge is refused if one that
+// the other didn't hold belongs among this one's heaviest. That needs the other to hold fewer.
 pub fn Accumulator.merge(edit self, other: Accumulator) fails Problem {
-  spec is_alike = other.width == old @width and other.held.few >= old @held.few
+  spec fits = other.width == old @width and old @count + other.count <= Int.max_value()
+  spec are_heaviest_held = heaviest.include_heaviest(
+    old @held.items + other.held.items,
+    old @held.few,
+    old @weighted + other.weighted,
+  )
 
   claim never panics
-  claim succeeds == (is_alike and old @count + other.count <= Int.max_value())
+  claim succeeds == (fits and are_heaviest_held)
   claim @width == old @width and @held.few == old @held.few
   claim if succeeds { @count == old @count + other.count } else { identical(self, old self) }
   claim if succeeds { identical(@weighted, old @weighted + other.weighted) }
 
   if other.width != @width { fail :wrong_width(@width) }
-  if other.held.few < @held.few { fail :wrong_few(@held.few) }
-  @count = @count.checked_add(other.count) else fail :too_many_items
+  count = @count.checked_add(other.count) else fail :too_many_items
+  if other.runner_up is some(item) and @held.would_keep(item, behind: other.held.items.size) {
+    fail :wrong_few(@held.few)
+  }
 
+  @count = count
   @weighted = proof_only(@weighted + other.weighted)
   @weightless += other.weightless
   @terms.merge(other.terms)
@@ -160,9 +187,11 @@ pub fn Accumulator.merge(edit self, other: Accumulator) fails Problem {
         == @weighted.count_of(each)
     }
 
-    if @held.offer(item) is some(displaced) {
-      @rest.add(displaced.log_weight, displaced.measurements)
-    }
+    hold_or_sum(edit @held, edit @rest, edit @runner_up, item.log_weight, item.measurements)
+  }
+
+  if other.runner_up is some(item) and beats(item.log_weight, item.measurements, @runner_up) {
+    @runner_up = item
   }
 }
 

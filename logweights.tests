@@ -22,7 +22,7 @@ fn is_close(actual: F64, expected: F64) -> Bool { actual.is_near(expected, 1e-12
 
 fn expect_unchanged(after: Accumulator, before: Accumulator) {
   expect after.width == before.width and after.count == before.count
-  expect after.held == before.held
+  expect after.held == before.held and after.runner_up == before.runner_up
   expect after.rest.total().weights == before.rest.total().weights
   expect after.rest.total().columns == before.rest.total().columns
   expect after.expectations() == before.expectations()
@@ -91,7 +91,7 @@ test message_for {
   :bad_measurement(2) => "measurement 2 isn't finite"
   :wrong_width(1)     => "each item needs 1 measurement"
   :wrong_width(3)     => "each item needs 3 measurements"
-  :wrong_few(10)      => "an accumulator that's merged has to hold at least 10 aside"
+  :wrong_few(10)      => "an item that the other accumulator didn't hold aside belongs among the heaviest 10"
   :too_many_items     => "the number of items doesn't fit in an Int"
   :no_weight          => "no item has a weight above zero"
   :no_items           => "no item has been added"
@@ -142,10 +142,10 @@ test "a weight fades all the way to nothing, even against the largest measuremen
   expect mean.value == 0.0 and mean.error == 0.0
 }
 
-test "accumulators of different shapes aren't merged" {
+test "a merge that's refused changes nothing" {
   var accumulator = with_items([(0.0, 1.0)])
   expect accumulator.merge(with_weights([0.0])) fails :wrong_width(1)
-  expect accumulator.merge(with_items([(0.0, 1.0)], few: 3)) fails :wrong_few(10)
+  expect accumulator.merge(with_items(List.filled(4, (0.0, 1.0)), few: 3)) fails :wrong_few(10)
   expect_unchanged(accumulator, with_items([(0.0, 1.0)]))
 }
 
@@ -159,7 +159,8 @@ test "the count is exact up to the largest Int, and more items are refused" {
   before = accumulator
   expect accumulator.count == Int.max_value()
   expect accumulator.add(0.0, [1.0]) fails :too_many_items
-  expect accumulator.merge(with_items([(0.0, 1.0)])) fails :too_many_items
+  expect accumulator.merge(with_items([(0.0, 1.0)], each(10, 1, 30))) fails :too_many_items
+  expect accumulator.merge(with_items([(1.0, 1.0), (1.0, 2.0)], few: 1)) fails :too_many_items
   expect_unchanged(accumulator, before)
   expect is_close(accumulator.assess().ignoring_warnings().estimate.log_total, 63.0 * F64(2).ln())
 }

@@ -5,7 +5,7 @@ import random
 
 const zero_weight = -F64.infinity()
 
-pub fn copies_of(copies: Int, log_weight: F64, measurements: [F64], few: Int = 10) -> Accumulator {
+fn copies_of(copies: Int, log_weight: F64, measurements: [F64], few: Int = 10) -> Accumulator {
   var accumulator = Accumulator.new(measurements.size, few)
   for _ in 0..copies { accumulator.add(log_weight, measurements) }
   accumulator
@@ -15,7 +15,7 @@ fn add_copies(edit accumulator: Accumulator, copies: Int, log_weight: F64, measu
   for _ in 0..copies { accumulator.add(log_weight, measurements) }
 }
 
-pub fn balanced(verdict: ExpectationVerdict) -> Expectation {
+fn balanced(verdict: ExpectationVerdict) -> Expectation {
   :balanced(found) = verdict else panic("it shouldn't be flagged: {verdict}")
   found
 }

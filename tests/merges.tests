@@ -1,11 +1,12 @@
 // Merges between accumulators that hold different numbers aside.
 
 import logweights { Accumulator, Mean, Report }
-import ./expectations { reads }
+import ./expectations { flagged, log_of, reads }
 
 // An item's log weight and its one measurement.
 type Pair = (F64, F64)
 
+const zero_weight = -F64.infinity()
 const three_items: List<Pair> = [(0.0, 1.0), (-1.0, 2.0), (-2.0, 3.0)]
 
 fn holding(few: Int, pairs: [Pair]) -> Accumulator {
@@ -63,4 +64,96 @@ test "a flagged run is balanced in a new accumulator that holds fewer aside" {
   expect report.heaviest_share.is_near(0.1, 1e-15)
   expect reads(report.estimate.log_total, "704.605170")
   expect_mean(report.estimate.means[0], "50.500000", "2.886607")
+}
+
+test "a run that holds fewer aside is merged, with its items of zero weight" {
+  var all = holding(4, three_items)
+  all.merge(holding(2, [(1.0, 4.0), (-3.0, 6.0)] + List.filled(3, (zero_weight, 9.0))))
+
+  report = report_of(all)
+  expect all.count == 8 and heaviest_of(all) == [(1.0, 4.0), (0.0, 1.0), (-1.0, 2.0), (-2.0, 3.0)]
+  expect report.log_cap == -3.0 and reads(report.estimate.log_total, "1.451914")
+  expect reads(report.capped.means[0].value, "3.200000")
+  expect reads(log_of(flagged(all.expectations().measurements[0]).value), "0.509346")
+}
+
+test "a run that holds fewer aside is merged if the items that it summed are light" {
+  var all = holding(3, [(-5000.0, 1.0), (-5001.0, 2.0), (-5002.0, 3.0), (-5003.0, 4.0)])
+  all.merge(holding(1, [(-4999.0, 5.0), (-5006.0, 6.0), (-5007.0, 7.0)]))
+
+  report = report_of(all)
+  expect all.count == 7 and heaviest_of(all) == [(-4999.0, 5.0), (-5000.0, 1.0), (-5001.0, 2.0)]
+  expect report.log_cap == -5002.0 and reads(report.estimate.log_total, "-4998.547292")
+  expect reads(report.estimate.means[0].value, "3.73212")
+  expect reads(report.capped.means[0].value, "2.874748")
+}
+
+test "a balanced run is judged by the number that the receiver holds aside" {
+  other = holding(2, List.filled(15, (-0.1, 2.0)))
+  expect flags_of(other) == [false, false, false]
+
+  var all = holding(10, List.filled(30, (0.0, 1.0)))
+  all.merge(other)
+  expect all.assess() is :dominated(_, [:few_effective_samples(weights), :thin_mean(0, mean)])
+    and reads(weights, "44.9036")
+    and reads(mean, "41.2716")
+
+  expect reads(flagged(all.expectations().weight).effective_samples, "44.9036")
+  expect reads(flagged(all.expectations().measurements[0]).effective_samples, "41.2716")
+  expect heaviest_of(all) == List.filled(10, (0.0, 1.0))
+  expect reads(report_of(all).heaviest_share, "0.229502")
+}
+
+fn expect_same_answers(after: Accumulator, before: Accumulator) {
+  expect after.count == before.count and after.assess() == before.assess()
+  expect after.expectations() == before.expectations()
+}
+
+test "a new accumulator adds nothing, whatever it holds aside, but its width has to match" {
+  few = each(1, 50)
+  var all = holding(2, three_items)
+  all.merge(Accumulator.new(1, few))
+  expect_same_answers(all, holding(2, three_items))
+
+  expect all.merge(Accumulator.new(2, few)) fails :wrong_width(1)
+  expect_same_answers(all, holding(2, three_items))
+}
+
+// The receiver holds three aside, and the other run one. This is none if the merge is refused.
+fn heaviest_after_merge(own: [Pair], others: [Pair]) -> List<Pair>? {
+  var all = holding(3, own)
+  all.merge(holding(1, others)) catch :wrong_few(3) { return none }
+  heaviest_of(all)
+}
+
+test "a merge is refused if an item that was summed belongs among the heaviest" {
+  expect heaviest_after_merge(three_items, [(5.0, 0.0), (4.0, 0.0)]) is none
+  expect heaviest_after_merge(three_items, [(5.0, 0.0), (-0.5, 0.0)]) is none
+  expect heaviest_after_merge(three_items, [(5.0, 0.0), (-1.5, 0.0)])
+    == [(5.0, 0.0), (0.0, 1.0), (-1.0, 2.0)]
+}
+
+test "a merge is refused if an item that was summed would fill an empty place, however light" {
+  others: List<Pair> = [(5.0, 0.0), (F64.min_value(), 0.0)]
+  expect heaviest_after_merge(three_items[..each(0, 1)], others) is none
+  expect heaviest_after_merge(three_items[..2], others) == [(5.0, 0.0), (0.0, 1.0), (-1.0, 2.0)]
+}
+
+test "a summed item that ties with the last place is refused only if it wins the tie" {
+  expect heaviest_after_merge(three_items, [(5.0, 0.0), (-1.0, 0.0), (-1.0, 2.5)]) is none
+  expect heaviest_after_merge(three_items, [(5.0, 0.0), (-1.0, 0.0), (-1.0, each(1.5, 2.0))])
+    == [(5.0, 0.0), (0.0, 1.0), (-1.0, 2.0)]
+}
+
+test "what a merge has summed can't come back in a third accumulator" {
+  var middle = Accumulator.new(1, few: 1)
+  middle.merge(holding(each(1, 3), three_items))
+
+  var larger = holding(2, [(-1.5, 0.0)])
+  expect larger.merge(middle) fails :wrong_few(2)
+  expect_same_answers(larger, holding(2, [(-1.5, 0.0)]))
+
+  larger.add(-0.5, [0.0])
+  larger.merge(middle)
+  expect heaviest_of(larger) == [(0.0, 1.0), (-0.5, 0.0)] and report_of(larger).log_cap == -1.0
 }
