@@ -32,8 +32,9 @@ fn check_expectation(verdict: ExpectationVerdict, sum: F64, squares: F64) {
 }
 
 // Whether the items go into one accumulator, or into short runs that are merged. In that case, each
-// run is merged into the total so far, or the total into the run.
-type Route = direct | into_total | into_run
+// run is merged into the total so far, or the total into the run. The total holds 10 aside, and on
+// the last route the runs hold from 10 to 30.
+type Route = direct | into_total | into_run | from_larger_few
 
 fn accumulate(route: Route, item_at: fn(Int) -> (F64, F64)) -> Accumulator {
   var total = Accumulator.new(1), run = Accumulator.new(1)
@@ -42,7 +43,8 @@ fn accumulate(route: Route, item_at: fn(Int) -> (F64, F64)) -> Accumulator {
     run.add(log_weight, [measurement])
     if route != :direct and run.count == items_per_run {
       if route == :into_run { swap(edit total, edit run) }
-      total.merge(replace(edit run, Accumulator.new(1)))
+      few = if route == :from_larger_few { 10 + i % 21 } else { 10 }
+      total.merge(replace(edit run, Accumulator.new(1, few)))
     }
   }
 

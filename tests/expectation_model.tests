@@ -84,10 +84,12 @@ fn expect_textbook(verdict: ExpectationVerdict, list: Listed, few: Int, copies: 
   }
 }
 
+pub fn expect_textbook_expectations(accumulator: Accumulator, samples: [Sample], few: Int) {
+  for at, verdict in verdicts_of(accumulator) { expect_textbook(verdict, listed(samples, at), few) }
+}
+
 fn expect_all_textbook(samples: [Sample], seed: u32, few: Int) {
-  for at, verdict in verdicts_of(accumulate(samples, seed, few)) {
-    expect_textbook(verdict, listed(samples, at), few)
-  }
+  expect_textbook_expectations(accumulate(samples, seed, few), samples, few)
 }
 
 test "merged pieces give the textbook expectations" (run: Run, seed: u32) {

@@ -3,6 +3,7 @@
 import logweights { Accumulator, Estimate, Mean, Report }
 import math
 import random
+import ./expectation_model { expect_textbook_expectations }
 import ./runs { Few, Run, Sample, accumulate, largest_log_weight, relative_weights, width }
 
 fn plain_effective_samples(terms: [F64]) -> F64 {
@@ -106,17 +107,20 @@ test "merged pieces hold exactly the heaviest items" (run: Run, seed: u32) {
 }
 
 // With so few values, items often agree in their weight and in some or all of their measurements.
+fn tied_samples(seed: u32, size: Size) -> List<Sample> {
+  var rng = random.new(seed)
+  List.filled_by(size, _ => Sample {
+    log_weight: F64(rng.below(2)),
+    measurements: List.filled_by(width, _ => F64(rng.below(3) - 1)),
+  })
+}
+
 test "ties are broken by each measurement in turn, however the items are merged" (
   seed: u32,
   size: u8,
   few: Few,
 ) {
-  var rng = random.new(seed)
-  samples = List.filled_by(1 + Int(size), _ => Sample {
-    log_weight: F64(rng.below(2)),
-    measurements: List.filled_by(width, _ => F64(rng.below(3) - 1)),
-  })
-
+  samples = tied_samples(seed, 1 + Int(size))
   report = accumulate(samples, seed, few).assess().ignoring_warnings()
   expect held_in(report) == ranked(samples).first_items(few)
   expect_same(report.estimate, plain_estimate(samples))
@@ -129,6 +133,82 @@ test "the capped estimate is the textbook one for the capped weights" (run: Run,
   report = accumulate(run.samples(), seed, run.few).assess().ignoring_warnings()
   expect report.log_cap == log_cap
   expect_same(report.capped, plain_estimate(capped_at(log_cap, samples)))
+}
+
+// An accumulator, with the number that it was set up to hold and a list of all that it was given.
+data Piece { accumulator: Accumulator, few: Int, samples: List<Sample> = [] }
+
+fn Piece.new(few: Int) -> Piece { Piece { accumulator: Accumulator.new(width, few), few } }
+
+fn Piece.held(self) -> List<Sample> { ranked(@samples).first_items(@few) }
+
+// The merge has to be accepted exactly when the two pieces hold the heaviest items between them.
+fn Piece.merge(edit self, other: Piece) -> Bool {
+  heaviest = ranked(@samples + other.samples).first_items(@few)
+  if ranked(@held() + other.held()).first_items(@few) != heaviest {
+    expect other.few < @few
+    expect @accumulator.merge(other.accumulator) fails :wrong_few(_)
+    return false
+  }
+
+  @accumulator.merge(other.accumulator)
+  @samples += other.samples
+  true
+}
+
+fn Piece.expect_textbook(self) {
+  expect @accumulator.count == @samples.size
+  if @samples.is_empty() { return }
+  expect_textbook_expectations(@accumulator, @samples, @few)
+
+  samples = ranked(@samples)
+  if samples.is_empty() { return }
+  verdict = @accumulator.assess()
+  report = verdict.ignoring_warnings()
+  expect held_in(report) == @held()
+  expect report.heaviest_share.is_near(share_of_first(@few, samples), 1e-13)
+  expect report.log_cap == samples[min(@few, samples.size - 1)].log_weight
+  expect_same(report.estimate, plain_estimate(samples))
+  expect_same(report.capped, plain_estimate(capped_at(report.log_cap, samples)))
+
+  means = report.estimate.means + report.capped.means
+  expect (verdict is :balanced(_))
+    == (report.heaviest_share < 0.5
+      and report.estimate.effective_samples >= F64(5 * @few)
+      and means.all(mean => mean.effective_samples >= F64(5 * @few)))
+}
+
+// Deals the samples out to pieces that hold different numbers aside, and merges those at random.
+// At the end, all that's left goes into the piece that holds the fewest.
+fn expect_mixed_merges(samples: [Sample], seed: u32) {
+  var rng = random.new(seed)
+  var pieces = List.filled_by(2 + rng.below(4), _ => Piece.new(1 + rng.below(12)))
+  for sample in samples {
+    edit piece = pieces[rng.below(pieces.size)]
+    piece.accumulator.add(sample.log_weight, sample.measurements)
+    piece.samples.push(sample)
+    if rng.chance(0.1) {
+      from = rng.below(pieces.size)
+      other = replace(edit pieces[from], Piece.new(1 + rng.below(12)))
+      into = rng.below(pieces.size)
+      if not pieces[into].merge(other) { pieces[from] = other }
+      pieces[into].expect_textbook()
+    }
+  }
+
+  pieces.sort_by(piece => piece.few)
+  var all = pieces.remove(0)
+  for piece in pieces { expect all.merge(piece) }
+  expect all.accumulator.count == samples.size
+  all.expect_textbook()
+}
+
+test "pieces that hold different numbers aside give the textbook answers" (run: Run, seed: u32) {
+  expect_mixed_merges(run.samples(), seed)
+}
+
+test "pieces that hold different numbers aside break ties exactly" (seed: u32, size: u8) {
+  expect_mixed_merges(tied_samples(seed, 1 + Int(size)), seed +% 1)
 }
 
 // The sums are kept in batches of 128, so a third level of them begins at 16,384 items.
