@@ -15,6 +15,10 @@ pub fn Heaviest.new(few: Few) -> Heaviest { Heaviest { few, items: [] } }
 
 // Whether `offer` would keep this item, after it's been given `behind` others that rank as high.
 pub fn Heaviest.would_keep(self, item: Item, behind: Size) -> Bool {
+  claim if is_finite(item) { result == (ranking(@items, item) + behind < @few) } by {
+    if @few > behind { ranking_reaches(@items, item, @few - behind) }
+  }
+
   places = @few - behind
   if places <= 0 { return false }
   @items.size < places or outranks(item.log_weight, item.measurements, @items[places - 1])
@@ -32,6 +36,10 @@ pub fn Heaviest.offer(edit self, take item: Item) -> Item? {
 
   claim every bar: Item {
     ranking(@items, bar) == min(@few, ranking(old @items, bar) + Int(ranks_at_least(old item, bar)))
+  }
+
+  claim every bar: Item {
+    reaches(result, bar) == (ranking(old @items, bar) == @few and ranks_at_least(old item, bar))
   }
 
   // No item is lost or made up.
@@ -64,6 +72,8 @@ fn outranks(log_weight: Finite, measurements: [F64], other: Item) -> Bool {
   claim if is_finite(item) and is_finite(other) {
     if result { ranks_at_least(item, other) } else { ranks_at_least(other, item) }
   }
+
+  claim if result and is_finite(item) and is_finite(other) { not ranks_at_least(other, item) }
 
   if log_weight != other.log_weight { return log_weight > other.log_weight }
   measurements > other.measurements[..]
@@ -119,9 +129,111 @@ pub spec fn win_ties(held: [Item], few: Int, all: [Item]) -> Bool {
   every bar: Item { ranking(held, bar) == min(few, ranking(all, bar)) }
 }
 
+// Whether `runner_up` comes next after the heaviest `few` of `all`. It's none if no item is left.
+pub spec fn is_runner_up(runner_up: Item?, few: Int, all: [Item]) -> Bool {
+  (if runner_up is some(item) { is_finite(item) } else { true })
+    and every bar: Item { reaches(runner_up, bar) == (ranking(all, bar) > few) }
+}
+
+pub spec fn reaches(item: Item?, bar: Item) -> Bool {
+  item is some(found) and ranks_at_least(found, bar)
+}
+
 // Whether the heaviest `few` of `all` can be picked from this `part` of them.
 pub spec fn include_heaviest(part: [Item], few: Int, all: [Item]) -> Bool {
   every bar: Item { ranking(part, bar) >= min(few, ranking(all, bar)) }
+}
+
+// In a ranked list, `count` items reach a bar exactly when the item in that place does.
+proof fn ranking_reaches(items: [Item], bar: Item, count: Int) {
+  require is_ranked(items), count >= 1
+
+  claim (ranking(items, bar) >= count) == reaches(items.get(count - 1), bar)
+
+  if count <= items.size {
+    prove ranking(items, bar) == ranking(items[..count - 1], bar) + ranking(items[count - 1..], bar)
+    if ranks_at_least(items[count - 1], bar) {
+      prove every item in items[..count - 1] { ranks_at_least(item, bar) }
+    } else {
+      prove every item in items[count - 1..] { not ranks_at_least(item, bar) }
+    }
+  }
+}
+
+// A lower bar is reached by at least as many items.
+proof fn ranking_grows(items: [Item], high: Item, low: Item) {
+  claim if ranks_at_least(high, low) { ranking(items, high) <= ranking(items, low) }
+
+  if items.size > 0 { ranking_grows(items[..items.size - 1], high, low) }
+}
+
+// A floor is a bar that has no measurements.
+proof fn floor_is_bar(items: [Item], floor: F64) {
+  claim if floor <= F64.max_value() {
+    reaching(items, floor)
+      == ranking(items, Item { log_weight: max(floor, F64.min_value()), measurements: [] })
+  } else {
+    reaching(items, floor) == 0
+  }
+
+  if items.size > 0 { floor_is_bar(items[..items.size - 1], floor) }
+}
+
+pub proof fn ties_settle_weights(held: [Item], few: Few, all: [Item]) {
+  require win_ties(held, few, all)
+
+  claim every floor: F64 { reaching(held, floor) == min(few, reaching(all, floor)) } by {
+    floor_is_bar(held, floor)
+    floor_is_bar(all, floor)
+  }
+}
+
+// If two runs' held items are enough to keep out the second's runner-up, they keep out all that's
+// behind it too.
+pub proof fn runner_up_decides(
+  a: [Item],
+  few: Few,
+  all_a: [Item],
+  b: Heaviest,
+  runner_up: Item?,
+  all_b: [Item],
+) {
+  require win_ties(a, few, all_a), win_ties(b.items, b.few, all_b)
+  require is_runner_up(runner_up, b.few, all_b)
+
+  spec is_kept_out = if runner_up is some(item) {
+    ranking(a, item) + b.items.size >= few
+  } else {
+    true
+  }
+
+  claim include_heaviest(a + b.items, few, all_a + all_b) == is_kept_out
+  claim runner_up is none or b.items.size == b.few
+  claim if is_kept_out {
+    every bar: Item {
+      if reaches(runner_up, bar) { ranking(a, bar) + b.few >= few }
+    }
+  }
+
+  if runner_up is some(item) {
+    ranks_with_itself(item.measurements)
+    prove reaches(runner_up, item)
+    prove ranking(b.items, item) == b.few and b.items.size == b.few
+    prove ranking(a + b.items, item) == ranking(a, item) + b.few
+    prove ranking(all_a + all_b, item) > ranking(all_a, item) + b.few
+    prove every bar: Item {
+      if ranks_at_least(item, bar) { ranking(a, item) <= ranking(a, bar) }
+    } by {
+      ranking_grows(a, item, bar)
+    }
+  }
+}
+
+proof fn ranks_with_itself(a: [F64]) {
+  require every x in a { x.is_finite() }
+  claim measures_at_least(a, a)
+
+  if a.size > 0 { ranks_with_itself(a[1..]) }
 }
 
 proof fn ranks_chain(a: Item, b: Item, c: Item) {

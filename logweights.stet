@@ -5,7 +5,9 @@ pub module
 
 import ./cascade { Cascade }
 import ./expectation { TermSums }
-import ./heaviest { Heaviest, are_heaviest, beats, is_heaviest_first, is_ranked, win_ties }
+import ./heaviest {
+  Heaviest, are_heaviest, beats, is_finite, is_heaviest_first, is_ranked, is_runner_up, win_ties,
+}
 import ./report
 import ./sums { Sums }
 import ./terms
@@ -72,6 +74,7 @@ pub type Accumulator {
 }
   claim are_heaviest(@held.items, @held.few, @weighted)
   claim win_ties(@held.items, @held.few, @weighted)
+  claim is_runner_up(@runner_up, @held.few, @weighted)
   claim @rest.width == @width and every item in @held.items { item.measurements.size == @width }
   // Each item that has any weight is either held or in the sums, exactly once.
   claim every item: Item {
@@ -128,9 +131,10 @@ pub fn Accumulator.add(edit self, log_weight: F64, measurements: [F64]) fails Pr
     return
   }
 
-  @weighted = proof_only(@weighted + [Item { log_weight, measurements }])
   @terms.add(log_weight, measurements)
-  hold_or_sum(edit @held, edit @rest, edit @runner_up, log_weight, measurements)
+  hold_or_sum(edit @held, edit @rest, edit @runner_up, log_weight, measurements, @weighted)
+  @weighted = proof_only(@weighted + [Item { log_weight, measurements }])
+  proof heaviest.ties_settle_weights(@held.items, @held.few, @weighted)
 }
 
 // Holds the item if it's among the heaviest, and sums whichever item is then left out.
@@ -140,7 +144,24 @@ inline fn hold_or_sum(
   edit runner_up: Item?,
   log_weight: Finite,
   measurements: [F64],
+  seen: ProofOnly<List<Item>>,
 ) {
+  spec item = Item { log_weight, measurements }
+
+  proved require is_finite(item) and measurements.size == rest.width
+  proved require every each in held.items { each.measurements.size == rest.width }
+  proved require win_ties(held.items, held.few, seen) and is_runner_up(runner_up, held.few, seen)
+
+  claim never panics
+  claim held.few == old held.few and rest.width == old rest.width
+  claim every each in held.items { each.measurements.size == rest.width }
+  claim win_ties(held.items, held.few, seen + [item])
+  claim is_runner_up(runner_up, held.few, seen + [item])
+  claim every each: Item {
+    held.items.count_of(each) + rest.count_of(each)
+      == (old held).items.count_of(each) + (old rest).count_of(each) + Int(identical(item, each))
+  }
+
   // Most items don't even beat the runner-up, and this spares them a copy.
   if not beats(log_weight, measurements, runner_up) {
     rest.add(log_weight, measurements)
@@ -163,9 +184,14 @@ pub fn Accumulator.merge(edit self, other: Accumulator) fails Problem {
 
   claim never panics
   claim succeeds == (fits and are_heaviest_held)
+  claim if fits and other.held.few >= old @held.few { succeeds }
   claim @width == old @width and @held.few == old @held.few
   claim if succeeds { @count == old @count + other.count } else { identical(self, old self) }
   claim if succeeds { identical(@weighted, old @weighted + other.weighted) }
+
+  proof heaviest.runner_up_decides(
+    @held.items, @held.few, @weighted, other.held, other.runner_up, other.weighted,
+  )
 
   if other.width != @width { fail :wrong_width(@width) }
   count = @count.checked_add(other.count) else fail :too_many_items
@@ -179,20 +205,29 @@ pub fn Accumulator.merge(edit self, other: Accumulator) fails Problem {
   @terms.merge(other.terms)
   @rest.merge(other.rest)
   for at, item in other.held.items {
-    invariant are_heaviest(@held.items, @held.few, old @weighted + other.held.items[..at])
     invariant every each in @held.items { each.measurements.size == @width }
     invariant win_ties(@held.items, @held.few, old @weighted + other.held.items[..at])
+    invariant is_runner_up(@runner_up, @held.few, old @weighted + other.held.items[..at])
     invariant every each: Item {
       @held.items.count_of(each) + @rest.count_of(each) + other.held.items[at..].count_of(each)
         == @weighted.count_of(each)
     }
 
-    hold_or_sum(edit @held, edit @rest, edit @runner_up, item.log_weight, item.measurements)
+    hold_or_sum(
+      edit @held,
+      edit @rest,
+      edit @runner_up,
+      item.log_weight,
+      item.measurements,
+      proof_only(old @weighted + other.held.items[..at]),
+    )
   }
 
   if other.runner_up is some(item) and beats(item.log_weight, item.measurements, @runner_up) {
     @runner_up = item
   }
+
+  proof heaviest.ties_settle_weights(@held.items, @held.few, @weighted)
 }
 
 // Reports on the items so far, and says whether too few of them dominate. More can be added later.
