@@ -15,9 +15,7 @@ pub fn Heaviest.new(few: Few) -> Heaviest { Heaviest { few, items: [] } }
 
 // Whether `offer` would keep this item, after it's been given `behind` others that rank as high.
 pub fn Heaviest.would_keep(self, item: Item, behind: Size) -> Bool {
-  claim if is_finite(item) { result == (ranking(@items, item) + behind < @few) } by {
-    if @few > behind { ranking_reaches(@items, item, @few - behind) }
-  }
+  claim if is_finite(item) { result == (ranking(@items, item) + behind < @few) }
 
   places = @few - behind
   if places <= 0 { return false }
@@ -144,29 +142,6 @@ pub spec fn include_heaviest(part: [Item], few: Int, all: [Item]) -> Bool {
   every bar: Item { ranking(part, bar) >= min(few, ranking(all, bar)) }
 }
 
-// In a ranked list, `count` items reach a bar exactly when the item in that place does.
-proof fn ranking_reaches(items: [Item], bar: Item, count: Int) {
-  require is_ranked(items), count >= 1
-
-  claim (ranking(items, bar) >= count) == reaches(items.get(count - 1), bar)
-
-  if count <= items.size {
-    prove ranking(items, bar) == ranking(items[..count - 1], bar) + ranking(items[count - 1..], bar)
-    if ranks_at_least(items[count - 1], bar) {
-      prove every item in items[..count - 1] { ranks_at_least(item, bar) }
-    } else {
-      prove every item in items[count - 1..] { not ranks_at_least(item, bar) }
-    }
-  }
-}
-
-// A lower bar is reached by at least as many items.
-proof fn ranking_grows(items: [Item], high: Item, low: Item) {
-  claim if ranks_at_least(high, low) { ranking(items, high) <= ranking(items, low) }
-
-  if items.size > 0 { ranking_grows(items[..items.size - 1], high, low) }
-}
-
 // A floor is a bar that has no measurements.
 proof fn floor_is_bar(items: [Item], floor: F64) {
   claim if floor <= F64.max_value() {
@@ -183,6 +158,7 @@ pub proof fn ties_settle_weights(held: [Item], few: Few, all: [Item]) {
   require win_ties(held, few, all)
 
   claim every floor: F64 { reaching(held, floor) == min(few, reaching(all, floor)) } by {
+    // Both sides then count the items that reach the same bar.
     floor_is_bar(held, floor)
     floor_is_bar(all, floor)
   }
@@ -215,18 +191,7 @@ pub proof fn runner_up_decides(
     }
   }
 
-  if runner_up is some(item) {
-    ranks_with_itself(item.measurements)
-    prove reaches(runner_up, item)
-    prove ranking(b.items, item) == b.few and b.items.size == b.few
-    prove ranking(a + b.items, item) == ranking(a, item) + b.few
-    prove ranking(all_a + all_b, item) > ranking(all_a, item) + b.few
-    prove every bar: Item {
-      if ranks_at_least(item, bar) { ranking(a, item) <= ranking(a, bar) }
-    } by {
-      ranking_grows(a, item, bar)
-    }
-  }
+  if runner_up is some(item) { ranks_with_itself(item.measurements) }
 }
 
 proof fn ranks_with_itself(a: [F64]) {

@@ -258,6 +258,9 @@ pub fn Accumulator.assess(self) -> Verdict fails Problem {
     warnings.size > 0 and identical(warnings, verdict.warnings_for(report, @held.few))
   }
 
+  // Every item reaches the lowest floor, so if there are any, one is held.
+  prove heaviest.reaching(@weighted, -F64.infinity()) == @weighted.size
+
   if @held.items.is_empty() { fail :no_weight }
   rest = @rest.total()
 
