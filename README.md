@@ -31,14 +31,30 @@ That prints `log total -4993.55` and `mean 0.418 ± 0.009`. demo/main.stet estim
 |-|-|
 | `Accumulator.new(width, few = 10)` | Starts with no items. Each will have `width` measurements, and the heaviest `few` are held aside. `few` has to be at least 1. |
 | `add(log_weight, measurements)` | Adds an item. The logarithm is natural. Minus infinity is a weight of zero, and that item is only counted. Any other number that isn't finite is refused. |
-| `merge(other)` | Adds all of another accumulator's items. Its `width` and `few` have to be the same. |
+| `merge(other)` | Adds all of another accumulator's items. Its `width` has to be the same. Its `few` can differ, as described under Merging. |
 | `count` | The number of items so far. The log of the mean weight is `log_total - ln(count)`. |
 | `assess()` | Returns `:balanced(report)` or `:dominated(report, warnings)`, and fails if no item has any weight. `ignoring_warnings()` takes the report out of either. |
 | `expectations()` | Returns the expectation of the `weight` alone, and a list of those of the `measurements`, in order. Each has its own verdict. It fails with `:no_items` if nothing has been added. |
 
 Neither `assess` nor `expectations` changes anything, so you can add or merge more afterwards.
 
-Adding an item takes about 70 ns, plus about 40 ns for each measurement, and up to `few` more steps if it has to be held. Log weights that are hundreds apart can double that. The expectations are half to two thirds of the cost, whether or not you ask for them, since each takes an exponential of its own. An item of zero weight costs almost nothing. A merge takes up to `few`² steps. Memory grows only with the logarithm of the count.
+Adding an item takes about 70 ns, plus about 40 ns for each measurement, and up to `few` more steps if it has to be held. Log weights that are hundreds apart can double that. The expectations are half to two thirds of the cost, whether or not you ask for them, since each takes an exponential of its own. An item of zero weight costs almost nothing. A merge takes up to `few` steps for each item that the other accumulator holds. Memory grows only with the logarithm of the count.
+
+## Merging
+After `a.merge(b)`, all of `b`'s items count in `a`, including those of zero weight, and `b` is unchanged. `a` keeps its own `few`, which decides how many items it reports as heaviest, where its cap lies, and the thresholds for all of its verdicts. Apart from rounding, its answers are those that adding every item to it would have given. You can add and merge more afterwards, and merge the result into another accumulator.
+
+A merge that's refused changes nothing. There are three reasons:
+
+| Problem | When |
+|-|-|
+| `wrong_width(width)` | The two take different numbers of measurements. |
+| `too_many_items` | The count would pass 2^63 − 1. |
+| `wrong_few(few)` | An item that `b` didn't hold aside belongs among `a`'s heaviest. `b` kept only its sums, so `a` couldn't report it or cap it. |
+
+**`wrong_few` can only happen if `b` holds fewer aside than `a`.** Even then, the merge is accepted if `b` holds all of its items that have any weight, or if the two hold `few` items between them that are at least as heavy as all that `b` didn't hold. Measurements break a tie in weight. Runs of the same simulation and length seldom meet that if their numbers are far apart, so:
+
+- To combine runs, merge into the one that holds the fewest aside, or into a new accumulator with that number.
+- To see how the capped estimate depends on `few`, make the run with the largest number that you'll want, and merge it into a new accumulator for each smaller one.
 
 ## The report
 | Field | What it is |
@@ -112,13 +128,15 @@ Terms that cancel may leave a trace of rounding, of either sign, in place of `:z
 Proved:
 - `add` and `merge` never panic, and never change `width` or `few`.
 - The count is exact through adds and merges.
-- An item or a merge is refused exactly when it's invalid as described above, or the count would pass 2^63 − 1. A refusal changes nothing.
+- An item is refused exactly when it's invalid as described above, or the count would pass 2^63 − 1.
+- A merge is refused exactly when the widths differ, the count would pass 2^63 − 1, or the receiver's heaviest `few` can't be picked from the items that the two hold. The last never happens if the other holds at least as many aside. Which `Problem` a merge gives is only tested.
+- A refusal changes nothing.
 - Each item that has any weight is either held or passed to the sums, exactly once, through any adds and merges. The proof follows a list of the items beside the sums. What the arithmetic does with them is only tested, and so is making each estimate from the right sums.
 - Each item is either passed to the expectations' sums or counted as having no weight, exactly once, whether or not it's held. What the arithmetic does with those is only tested.
 
 Proved, for calls of `assess` that don't panic:
 - It fails exactly when no item has any weight.
-- The reported items are the heaviest `few` that were added, heaviest first, through any adds and merges. Of equal weights, the larger measurements win, compared from the first on.
+- The reported items are the heaviest `few` that were added, heaviest first, through any adds and merges, whatever the merged runs held aside. Of equal weights, the larger measurements win, compared from the first on.
 - `log_cap` is the heaviest weight that isn't held, or the lightest if every item is held. Lowering the weights to it is only tested.
 - Both estimates have `width` means.
 - A report is called balanced exactly when its own numbers pass all three thresholds. Otherwise it has just the warnings that apply, in the table's order, each with the report's own number. For `thin_mean`, that's the smaller of the plain and the capped mean's. Working out those numbers is only tested.
@@ -134,8 +152,9 @@ Only tested:
 - Nothing overflows, on mixtures of the largest and smallest floats.
 - Shifting the log weights leaves the means unchanged: bit for bit if the shift itself doesn't round, and otherwise apart from rounding.
 - Both estimates match the textbook formulas on runs of up to 256 items, however they're ordered, split and merged. With weights down to e^-1400 and measurements from 1e-304 to 1e307, they agree to 1e-11 of the terms' size.
+- Both estimates, `heaviest_share` and the expectations match them when the merged runs hold different numbers aside, from 1 to 12. That's with ordinary measurements, and log weights from -2,560 to 2,560.
 - Both estimates and `heaviest_share` match them too when runs of up to 33,000 items are merged. So does the plain estimate when a run is doubled 54 times.
-- In runs of ten million items, the total, the mean, the weights' effective samples and `heaviest_share` keep 13 digits. That holds for one accumulator, and for 400,000 merges in either direction.
+- In runs of ten million items, the total, the mean, the weights' effective samples and `heaviest_share` keep 13 digits. That holds for one accumulator, for 400,000 merges in either direction, and for as many from runs that hold 10 to 30 aside.
 - A result is flagged whenever `few` items carry half of the weight or half of a mean, as described under Warnings. A thousand items with similar weights and normal measurements aren't flagged, even if their mean is zero.
 - The expectations match the textbook formulas to 1e-11 of their own terms' size, on runs of up to 256 items, however they're split and merged. That includes the largest and smallest floats, items of any weight that measure zero, and runs that are doubled 54 times. In the runs of ten million items, they keep 13 digits.
 - Terms that differ only in their last bits give their error to 11 digits.
