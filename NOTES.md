@@ -18,7 +18,6 @@
 12. The plain total, means and expectations don't depend on how many items each run held aside, apart from rounding.
 
 ## Other rules
-- A merge is refused for what the other run holds aside only if an item that it summed belongs among the receiver's heaviest, and no held item can take its place. One can if it has the same weight and measurements.
 - If a merge is wrong in several ways, it's refused for the number of measurements first, then for the count, and then for what's held aside.
 - Too few items is `few`, which is 10 unless the caller changes it. They dominate when they carry half of the weight, of a mean or of an expectation. Anything with under `5 * few` effective samples is flagged too.
 - When measurements have both signs, any item is half of a mean or an expectation that's close enough to zero. So to carry it, the few also have to carry half of Σw²x², or else half of Σw|x|. That errs toward flagging: normal measurements around zero need about 150 items of equal weight to be balanced, and a few thousand if the log weights have a standard deviation of 1.
