@@ -125,28 +125,29 @@ The verdict is `:dominated(expectation, warning)` if it rests on fewer than `5 *
 Terms that cancel may leave a trace of rounding, of either sign, in place of `:zero`. Terms that are nearly equal give their small error, down to the last bit of their measurements or log weights. But if their log weights are far apart, and their measurements make up for it, they're only told apart to about 1e-16 times that gap.
 
 ## What's proved and what's tested
-Proved:
-- `add` and `merge` never panic, and never change `width` or `few`.
-- The count is exact through adds and merges.
-- An item is refused exactly when it's invalid as described above, or the count would pass 2^63 − 1.
-- A merge is refused exactly when the widths differ, the count would pass 2^63 − 1, or the receiver's heaviest `few` can't be picked from the items that the two hold. The last never happens if the other holds at least as many aside. Which `Problem` a merge gives is only tested.
+The proofs cover which items are counted, held and summed, and how a verdict follows from its numbers. **Working out the totals, means, expectations, errors, shares and effective samples is only tested.** So it's also only tested that nothing overflows, and that a result that too few items carry is always flagged.
+
+Proved of `add` and `merge`:
+- They never panic, and never change `width` or `few`.
+- The count is exact.
+- An item is refused exactly when it's invalid as described under Calls, or the count would pass 2^63 − 1.
+- A merge is refused exactly when one of the three reasons under Merging applies. The third never does if the other accumulator holds at least as many aside. Which `Problem` a merge gives is only tested.
 - A refusal changes nothing.
-- Each item that has any weight is either held or passed to the sums, exactly once, through any adds and merges. The proof follows a list of the items beside the sums. What the arithmetic does with them is only tested, and so is making each estimate from the right sums.
-- Each item is either passed to the expectations' sums or counted as having no weight, exactly once, whether or not it's held. What the arithmetic does with those is only tested.
+- Each item that has any weight is either held aside or passed to the report's sums, exactly once. It's also passed to the expectations' sums exactly once.
 
-Proved, for calls of `assess` that don't panic:
+Proved of `assess`, unless it panics:
 - It fails exactly when no item has any weight.
-- The reported items are the heaviest `few` that were added, heaviest first, through any adds and merges, whatever the merged runs held aside. Of equal weights, the larger measurements win, compared from the first on.
-- `log_cap` is the heaviest weight that isn't held, or the lightest if every item is held. Lowering the weights to it is only tested.
+- It reports the heaviest `few` of the items that have any weight, heaviest first, through any adds and merges. Of equal weights, the larger measurements win, compared from the first on.
+- `log_cap` is the heaviest log weight that isn't held, or the lightest held one if no other item has any weight. Lowering the weights to it is only tested.
 - Both estimates have `width` means.
-- A report is called balanced exactly when its own numbers pass all three thresholds. Otherwise it has just the warnings that apply, in the table's order, each with the report's own number. For `thin_mean`, that's the smaller of the plain and the capped mean's. Working out those numbers is only tested.
+- A report is balanced exactly when its own numbers meet none of the conditions under Warnings. Otherwise it has just the warnings that apply, in the table's order, each with the report's own number. For `thin_mean`, that's the smaller of the plain and the capped mean's samples.
 
-Proved, for calls of `expectations` that don't panic:
+Proved of `expectations`, unless it panics:
 - It fails exactly when there are no items. Otherwise `measurements` has `width` entries. Their order is only tested.
-- An expectation is flagged exactly when its own samples are under `5 * few`, and the warning gives them. Working out the samples is only tested.
+- An expectation is flagged exactly when its `effective_samples` is under `5 * few`, and the warning gives that number.
 - An error is never negative, and a value of zero has no relative error.
 
-Checked at run time: every number that's worked out for a report or an expectation is finite. An overflow would panic in `assess` or `expectations`, and not give a wrong answer.
+Checked on every call: `assess` and `expectations` panic rather than return a number that's infinite or NaN. That check covers only the numbers that they return, and not the steps that lead to them.
 
 Only tested:
 - Nothing overflows, on mixtures of the largest and smallest floats.
