@@ -51,8 +51,8 @@ pub fn relative_weights(samples: [Sample]) -> List<F64> {
 
 // Deals the samples out to a few accumulators, and merges those at random, both along the way and
 // at the end. The seed decides how.
-pub fn accumulate(samples: [Sample], seed: u32, few: Int) -> Accumulator {
-  empty = Accumulator.new(width, few)
+pub fn accumulate(samples: [Sample], seed: u32, few: Int, columns: Size = width) -> Accumulator {
+  empty = Accumulator.new(columns, few)
   var rng = random.new(seed)
   var pieces = List.filled(1 + rng.below(5), empty)
   for sample in samples {
@@ -69,4 +69,31 @@ pub fn accumulate(samples: [Sample], seed: u32, few: Int) -> Accumulator {
   }
 
   pieces[0]
+}
+
+// Each group is a number of copies, their log weight and their one measurement.
+pub type Group = (Int, F64, F64)
+
+type Arrangement = given | reversed | shuffled
+
+// Accumulates the groups with ten held aside. The test that calls this is run with the items in
+// order, reversed and shuffled, and with each of those both added directly and merged from pieces.
+pub fn in_any_order(groups: [Group]) -> Accumulator {
+  var samples = groups.flat_map(((copies, log_weight, x)) => List.filled(copies, Sample {
+    log_weight,
+    measurements: [x],
+  }))
+
+  var rng = random.new(1)
+  match each(Arrangement.all) {
+    :given => {}
+    :reversed => samples.reverse()
+    :shuffled => rng.shuffle(edit samples)
+  }
+
+  if each(false, true) { return accumulate(samples, seed: 1, few: 10, columns: 1) }
+
+  var all = Accumulator.new(1)
+  for sample in samples { all.add(sample.log_weight, sample.measurements) }
+  all
 }

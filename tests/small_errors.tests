@@ -1,0 +1,32 @@
+// Errors that lie far below their mean's last digit.
+
+import logweights { Accumulator }
+import ./runs { in_any_order }
+
+// Whether the number rounds to the expected one, which has six digits.
+fn has_six_digits(number: F64, expected: F64) -> Bool {
+  number.is_near(expected, 0.5 * F64(10).pow(expected.log10().floor() - 5.0))
+}
+
+fn expect_balanced_mean(accumulator: Accumulator, value: F64, error: F64) {
+  :balanced(report) = accumulator.assess() else panic("100 equal items are enough")
+  for mean in [report.estimate.means[0], report.capped.means[0]] {
+    expect has_six_digits(mean.value, value)
+    expect has_six_digits(mean.error, error)
+  }
+}
+
+test "an event that's all but certain has its error" {
+  (log_weight, error) = each((-38.0, 3.14070e-15), (-50.0, 1.92971e-20), (-300.0, 5.15077e-129))
+  expect_balanced_mean(in_any_order([(100, 0.0, 1.0), (100_000, log_weight, 0.0)]), 1.0, error)
+}
+
+test "the opposite event has the same error" {
+  all = in_any_order([(100, 0.0, 0.0), (100_000, -50.0, 1.0)])
+  expect_balanced_mean(all, 1.92875e-19, 1.92971e-20)
+}
+
+test "a mean of 300 has an error that's below its last digit" {
+  all = in_any_order([(100, 0.0, 300.0), (100_000, -40.0, 301.0)])
+  expect_balanced_mean(all, 300.0, 4.25048e-16)
+}
