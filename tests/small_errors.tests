@@ -1,7 +1,8 @@
 // Errors that lie far below their mean's last digit.
 
 import logweights { Accumulator }
-import ./runs { in_any_order }
+import random
+import ./runs { Few, Sample, accumulate, in_any_order }
 
 // Whether the number rounds to the expected one, which has six digits.
 fn has_six_digits(number: F64, expected: F64) -> Bool {
@@ -29,4 +30,29 @@ test "the opposite event has the same error" {
 test "a mean of 300 has an error that's below its last digit" {
   all = in_any_order([(100, 0.0, 300.0), (100_000, -40.0, 301.0)])
   expect_balanced_mean(all, 300.0, 4.25048e-16)
+}
+
+// The plain error and the capped one. The seed decides the order, and how the items are merged.
+fn errors_of(take samples: List<Sample>, seed: u32, few: Few) -> List<F64> {
+  var rng = random.new(seed)
+  rng.shuffle(edit samples)
+  report = accumulate(samples, seed, few, columns: 1).assess().ignoring_warnings()
+  [report.estimate.means[0].error, report.capped.means[0].error]
+}
+
+test "an event and its opposite have the same error, however each is ordered and merged" (
+  seed: u32,
+  few: Few,
+) {
+  var rng = random.new(seed)
+  depth = 690.0 * rng.float().powi(2)
+  hits = List.filled_by(1 + rng.below(300), _ => (-rng.float(), 1.0))
+  misses = List.filled_by(1 + rng.below(3000), _ => (-depth - rng.float(), 0.0))
+
+  event = (hits + misses).map(((log_weight, x)) => Sample { log_weight, measurements: [x] })
+  opposite = event.map(sample => Sample { ..sample, measurements: [1.0 - sample.measurements[0]] })
+  expected = errors_of(opposite, seed +% 1, few)
+  for at, error in errors_of(event, seed, few) {
+    expect error > 0.0 and error.is_near(expected[at], 1e-11 * error)
+  }
 }

@@ -47,6 +47,22 @@ fn log_terms(samples: [Sample], number: fn(Sample) -> F64) -> List<F64> {
   samples.map(sample => sample.log_weight - log_total + number(sample).abs().ln())
 }
 
+// The weighted mean of a number that each item has.
+fn mean_of(samples: [Sample], number: fn(Sample) -> F64) -> F64 {
+  log_sum(log_terms(samples, sample => max(number(sample), 0.0))).exp()
+    - log_sum(log_terms(samples, sample => min(number(sample), 0.0))).exp()
+}
+
+// An error is the same wherever the measurements are taken from. Taking them from the heaviest
+// item's keeps the mean's rounding far below the error, however small that is.
+fn error_of(samples: [Sample], column: Int) -> F64 {
+  heaviest = samples.max_by(sample => sample.log_weight) else panic("a run has an item")
+  origin = 0.5 * heaviest.measurements[column]
+  mean = mean_of(samples, sample => 0.5 * sample.measurements[column] - origin)
+  residuals = log_terms(samples, sample => (0.5 * sample.measurements[column] - origin) - mean)
+  2.0 * (0.5 * log_sum(residuals, 2.0)).exp()
+}
+
 fn expect_textbook(estimate: Estimate, samples: [Sample]) {
   log_weights = samples.map(sample => sample.log_weight)
   expect estimate.log_total.is_near(log_sum(log_weights), tolerance)
@@ -54,18 +70,15 @@ fn expect_textbook(estimate: Estimate, samples: [Sample]) {
 
   for column in 0..width {
     terms = log_terms(samples, sample => sample.measurements[column])
-    value = log_sum(log_terms(samples, sample => max(sample.measurements[column], 0.0))).exp()
-      - log_sum(log_terms(samples, sample => min(sample.measurements[column], 0.0))).exp()
-    residuals = log_terms(samples, sample => 0.5 * sample.measurements[column] - 0.5 * value)
+    value = mean_of(samples, sample => sample.measurements[column])
 
-    // Terms can cancel, so rounding is measured against their size.
+    // Terms can cancel, so a mean's rounding is measured against their size.
     mean = estimate.means[column]
-    size = log_sum(terms).exp()
-    expect mean.value.is_near(value, tolerance * max(size, smallest_exact))
-    expect mean.error.is_near(
-      2.0 * (0.5 * log_sum(residuals, 2.0)).exp(),
-      tolerance * max(size, smallest_exact),
-    )
+    expect mean.value.is_near(value, tolerance * max(log_sum(terms).exp(), smallest_exact))
+
+    // An error has no such excuse, and has to be right on its own scale.
+    error = error_of(samples, column)
+    expect mean.error.is_near(error, tolerance * max(error, smallest_exact))
 
     root_mean_square = (0.5 * log_sum(terms, 2.0)).exp() * effective_samples_of(log_weights).sqrt()
     if root_mean_square < 2.0 * F64.smallest_normal() {
@@ -78,12 +91,11 @@ fn expect_textbook(estimate: Estimate, samples: [Sample]) {
   }
 }
 
-fn expect_both_textbook(seed: u32, size: u8, few: Few) {
-  samples = wide_samples(seed, 1 + Int(size))
+fn expect_both_textbook(samples: [Sample], seed: u32, few: Few) {
   report = accumulate(samples, seed, few).assess().ignoring_warnings()
   expect_textbook(report.estimate, samples)
 
-  log_cap = samples.sorted_by(sample => -sample.log_weight)[min(few, Int(size))].log_weight
+  log_cap = samples.sorted_by(sample => -sample.log_weight)[min(few, samples.size - 1)].log_weight
   capped = samples.map(sample => Sample { ..sample, log_weight: min(sample.log_weight, log_cap) })
   expect_textbook(report.capped, capped)
 }
@@ -93,11 +105,41 @@ test "both estimates are the textbook ones, across the whole range of floats" (
   size: u8,
   few: Few,
 ) {
-  expect_both_textbook(seed, size, few)
+  expect_both_textbook(wide_samples(seed, 1 + Int(size)), seed, few)
 }
 
 test "terms can be too small to compare, though their sum isn't" {
-  expect_both_textbook(seed: 1799195453, size: 136, few: 1)
+  seed: u32 = 1799195453
+  expect_both_textbook(wide_samples(seed, 137), seed, few: 1)
+}
+
+// The heavy items agree on a number of any size, so the errors lie far below its last digit. In the
+// first measurement, light items differ from it by about its size. In the second, they differ by
+// any amount. In the third, all of the items differ in their last bits.
+fn agreeing_samples(seed: u32, size: Size) -> List<Sample> {
+  var rng = random.new(seed)
+  agreed = (2.0 * rng.float() - 1.0).ldexp(rng.between(-900, 1020))
+  bit = agreed.nextafter(0.0) - agreed
+  heavy_share = rng.float()
+  depth = 1400.0 * rng.float().powi(3)
+  List.filled_by(size, _ => {
+    nudged = agreed + bit * F64(rng.between(-3, 3))
+    if rng.chance(heavy_share) {
+      Sample { log_weight: -rng.float(), measurements: [agreed, agreed, nudged] }
+    } else {
+      stray = rng.normal().ldexp(rng.between(-1000, 1000))
+      measurements: List<F64> = [agreed * rng.float(), stray, nudged]
+      Sample { log_weight: -depth - rng.float(), measurements }
+    }
+  })
+}
+
+test "both errors are the textbook ones, however far below their means' last digits" (
+  seed: u32,
+  size: u8,
+  few: Few,
+) {
+  expect_both_textbook(agreeing_samples(seed, 1 + Int(size)), seed, few)
 }
 
 // The share of a sum that's in its largest `few` terms. A sum of zero counts as all in them.
