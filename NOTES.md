@@ -16,6 +16,7 @@
 10. An expectation that too few items carry is always flagged.
 11. A merge never changes the number that my accumulator was set up to hold aside, and its verdicts go by that number.
 12. The plain total, means and expectations don't depend on how many items each run held aside, apart from rounding.
+13. A mean's error is right on its own scale, however far below the mean's last digit it is. So measuring an event as 1 or 0, or measuring its opposite, gives the same error to six digits, however I order, split and merge my items. That needs an error above about 1e-314, where a float has the digits to spare.
 
 ## Other rules
 - If a merge is wrong in several ways, it's refused for the number of measurements first, then for the count, and then for what's held aside.

@@ -67,6 +67,8 @@ A merge that's refused changes nothing. There are three reasons:
 
 The error is one standard error for independent items. It's too small when few items dominate, and it doesn't include the bias of capping.
 
+An error keeps its digits even if it's far below the mean's last digit, as in 1 ± 1.9e-20, or if the measurements differ only in their last bits. The mean is still rounded to a float, so to get a tiny chance, measure that event and not its opposite. The error is a float too: below about 1e-308 it starts to lose digits, below about 1e-314 it may have fewer than six, and below 5e-324 it's 0.
+
 ## Warnings
 | Warning | When |
 |-|-|
@@ -152,7 +154,8 @@ Checked on every call: `assess` and `expectations` panic rather than return a nu
 Only tested:
 - Nothing overflows, on mixtures of the largest and smallest floats.
 - Shifting the log weights leaves the means unchanged: bit for bit if the shift itself doesn't round, and otherwise apart from rounding.
-- Both estimates match the textbook formulas on runs of up to 256 items, however they're ordered, split and merged. With weights down to e^-1400 and measurements from 1e-304 to 1e307, they agree to 1e-11 of the terms' size.
+- Both estimates match the textbook formulas on runs of up to 256 items, however they're ordered, split and merged. With weights down to e^-1400 and measurements from 1e-304 to 1e307, the means agree to 1e-11 of the terms' size. The errors agree to 1e-11 of their own size, or to 1e-318 if that's more, even when the heavy items all measure the same or differ only in their last bits.
+- An event and its opposite give the same error, plain and capped, however each is ordered, split and merged.
 - Both estimates, `heaviest_share` and the expectations match them when the merged runs hold different numbers aside, from 1 to 12. That's with ordinary measurements, and log weights from -2,560 to 2,560.
 - Both estimates and `heaviest_share` match them too when runs of up to 33,000 items are merged. So does the plain estimate when a run is doubled 54 times.
 - In runs of ten million items, the total, the mean, the weights' effective samples and `heaviest_share` keep 13 digits. That holds for one accumulator, for 400,000 merges in either direction, and for as many from runs that hold 10 to 30 aside.

@@ -22,6 +22,17 @@ test "an event that's all but certain has its error" {
   expect_balanced_mean(in_any_order([(100, 0.0, 1.0), (100_000, log_weight, 0.0)]), 1.0, error)
 }
 
+// These were worked out to 3,000 bits. The second is below the normal floats.
+test "an error keeps six digits among the smallest floats, for an event or its opposite" {
+  (log_weight, error) = each((-700.0, 9.86461e-303), (-725.0, 1.36999e-313))
+  x = each(1.0, 0.0)
+  all = in_any_order([(100, 0.0, x), (100_000, log_weight, 1.0 - x)])
+  report = all.assess().ignoring_warnings()
+  for mean in [report.estimate.means[0], report.capped.means[0]] {
+    expect has_six_digits(mean.error, error)
+  }
+}
+
 test "the opposite event has the same error" {
   all = in_any_order([(100, 0.0, 0.0), (100_000, -50.0, 1.0)])
   expect_balanced_mean(all, 1.92875e-19, 1.92971e-20)
