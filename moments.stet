@@ -3,6 +3,7 @@
 // These are kept as averages and distances, and not as sums of powers, so they can't overflow, and
 // a large offset in the measurements doesn't cancel the error away.
 
+import hint
 import ./precise { Precise }
 import ./weights { Fraction, Mix, Weights }
 
@@ -88,9 +89,11 @@ fn blend(a: Precise, a_share: Fraction, b: Precise, b_share: Fraction) -> Precis
 // Returns sqrt(x² + y² + z²), even if the squares don't fit in a float.
 pub fn norm(x: F64, y: F64, z: F64) -> F64 {
   squares = x * x + y * y + z * z
-  if smallest_safe_square <= squares <= F64.max_value() {
+  if smallest_safe_square <= squares <= F64.max_value() or x.abs() + y.abs() + z.abs() == 0.0 {
     squares.sqrt()
   } else {
+    // Without this, a vectorized loop works out both branches for every measurement.
+    hint.cold_path()
     x.hypot(y).hypot(z)
   }
 }
