@@ -3,7 +3,7 @@
 import ./cascade { Summary }
 import ./heaviest { Few, Finite, Item }
 import ./terms { SignedLog, Terms }
-import ./verdict { is_too_few }
+import ./verdict { is_enough, is_too_few }
 
 pub data Expectation {
   value: SignedLog,
@@ -109,8 +109,8 @@ pub spec fn are_well_judged(all: Expectations, few: Few) -> Bool {
 // Its own samples decide the verdict, and nothing else does. The warning gives them.
 spec fn is_well_judged(verdict: ExpectationVerdict, few: Few) -> Bool {
   match verdict {
-    :balanced(found) => found.effective_samples >= 5.0 * F64(few) and makes_sense(found)
-    :dominated(found, warning) => found.effective_samples < 5.0 * F64(few)
+    :balanced(found) => is_enough(found.effective_samples, few) and makes_sense(found)
+    :dominated(found, warning) => not is_enough(found.effective_samples, few)
       and warning.samples == found.effective_samples
       and makes_sense(found)
   }

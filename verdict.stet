@@ -76,7 +76,10 @@ spec fn is_mean_well_spread(report: Report, at: Int, few: Few) -> Bool {
     and (report.capped.means.get(at) is some(capped) and is_enough(capped.effective_samples, few))
 }
 
-spec fn is_enough(effective_samples: F64, few: Few) -> Bool { effective_samples >= 5.0 * F64(few) }
+// Five times `few` is enough, and so is one part in a billion less.
+pub spec fn is_enough(effective_samples: F64, few: Few) -> Bool {
+  effective_samples >= 5.0 * F64(few) * 0.999_999_999
+}
 
 // Every warning that applies, in order, with the number that it's about.
 pub spec fn warnings_for(report: Report, few: Few) -> [Warning] {

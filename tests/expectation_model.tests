@@ -4,7 +4,7 @@ import logweights { Accumulator, Expectation, ExpectationVerdict, SignedLog }
 import math
 import random
 import ./extremes { extreme_samples, shifted }
-import ./runs { Few, Run, Sample, accumulate, width }
+import ./runs { Few, Run, Sample, accumulate, enough_for, width }
 import ./tails { wide_samples }
 
 // A logarithm near 2,000 is only good to about 1e-13, and the formulas add a few of them.
@@ -53,7 +53,7 @@ fn Listed.matches(self, number: SignedLog, expected: F64, margin: F64) -> Bool {
 // The run has `copies` of each of the listed terms.
 fn expect_textbook(verdict: ExpectationVerdict, list: Listed, few: Int, copies: F64 = 1.0) {
   found = verdict.ignoring_warnings()
-  expect (verdict is :dominated(_, _)) == (found.effective_samples < F64(5 * few))
+  expect (verdict is :dominated(_, _)) == (found.effective_samples < enough_for(few))
   if list.terms.all(term => term == 0.0) {
     expect found
       == Expectation { value: :zero, error: :zero, relative_error: none, effective_samples: 0.0 }

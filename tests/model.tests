@@ -4,7 +4,9 @@ import logweights { Accumulator, Estimate, Mean, Report }
 import math
 import random
 import ./expectation_model { expect_textbook_expectations }
-import ./runs { Few, Run, Sample, accumulate, largest_log_weight, relative_weights, width }
+import ./runs {
+  Few, Run, Sample, accumulate, enough_for, largest_log_weight, relative_weights, width,
+}
 
 fn plain_effective_samples(terms: [F64]) -> F64 {
   total = math.exact_sum(terms)
@@ -174,8 +176,8 @@ fn Piece.expect_textbook(self) {
   means = report.estimate.means + report.capped.means
   expect (verdict is :balanced(_))
     == (report.heaviest_share < 0.5
-      and report.estimate.effective_samples >= F64(5 * @few)
-      and means.all(mean => mean.effective_samples >= F64(5 * @few)))
+      and report.estimate.effective_samples >= enough_for(@few)
+      and means.all(mean => mean.effective_samples >= enough_for(@few)))
 }
 
 // Deals the samples out to pieces that hold different numbers aside, and merges those at random.

@@ -40,6 +40,9 @@ pub fn Run.samples(self) -> List<Sample> {
   samples
 }
 
+// The fewest samples that aren't flagged.
+pub fn enough_for(few: Int) -> F64 { F64(5 * few) * 0.999_999_999 }
+
 pub fn largest_log_weight(samples: [Sample]) -> F64 {
   samples.max_by(sample => sample.log_weight)?.log_weight else panic("a run has an item")
 }

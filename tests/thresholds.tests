@@ -1,8 +1,9 @@
 // Results that rest on just enough samples, or on not quite enough.
 
 import logweights { Accumulator }
+import random
 import ./expectations { reads }
-import ./runs { in_any_order }
+import ./runs { Few, Sample, accumulate, in_any_order, width }
 
 // The report's warnings, and then those of the weight's expectation and of each measurement's.
 fn texts_of(accumulator: Accumulator) -> List<Text> {
@@ -29,4 +30,64 @@ test "50 events among 1,000 equal weights are enough, in any order" {
 
 test "so are 50 that measure 0.1 among 500" {
   expect texts_of(in_any_order([(50, 0.0, 0.1), (450, 0.0, 0.0)])) == []
+}
+
+fn shuffled_and_merged(take samples: List<Sample>, seed: u32, few: Int) -> Accumulator {
+  var rng = random.new(seed)
+  rng.shuffle(edit samples)
+  accumulate(samples, seed, few)
+}
+
+// The hits' terms are all of one size, so each measurement rests on exactly as many samples as
+// there are hits. They measure 1, some other number, and that number with either sign.
+fn hits_among_misses(hits: Int, seed: u32) -> List<Sample> {
+  var rng = random.new(seed)
+  log_weight = 5000.0 * rng.normal()
+  x = rng.normal().ldexp(rng.between(-400, 400))
+  gap = 300.0 * (2.0 * rng.float() - 1.0).powi(5)
+  misses = List.filled_by(500 + rng.below(1500), _ => Sample {
+    log_weight: log_weight + gap + rng.float(),
+    measurements: [0.0, 0.0, 0.0],
+  })
+
+  misses + List.filled_by(hits, _ => Sample {
+    log_weight,
+    measurements: [1.0, x, if rng.chance(0.5) { x } else { -x }],
+  })
+}
+
+test "exactly enough events aren't flagged, however they're ordered and merged" (
+  seed: u32,
+  few: Few,
+) {
+  expect texts_of(shuffled_and_merged(hits_among_misses(5 * few, seed), seed, few)) == []
+}
+
+test "unequal weights that amount to exactly enough aren't flagged, however they're merged" (
+  seed: u32,
+  few: Few,
+) {
+  // 15 weights of 1 and 5 of 3 amount to 30² / 60 samples, which is enough with 3 held aside.
+  light = Sample { log_weight: 0.0, measurements: [1.0, 0.1, -1e300] }
+  heavy = Sample { ..light, log_weight: F64(3).ln() }
+  samples = List.filled(15 * few, light) + List.filled(5 * few, heavy)
+  expect texts_of(shuffled_and_merged(samples, seed, 3 * few)) == []
+}
+
+// One item is a little lighter than the others, so the weights, the means and the expectations all
+// fall short of `count` samples by this part of it.
+fn short_of(count: Int, part: F64) -> List<Sample> {
+  n = F64(count)
+  full = Sample { log_weight: 0.0, measurements: [1.0, 0.1, -1e300] }
+  lighter = Sample { ..full, log_weight: (-n * (part / (n - 1.0)).sqrt()).log1p() }
+  List.filled(count - 1, full) + [lighter]
+}
+
+test "one part in a billion short is enough for every verdict, and any more is flagged by all" (
+  seed: u32,
+  few: Few,
+) {
+  expect texts_of(shuffled_and_merged(short_of(5 * few, 0.99e-9), seed, few)) == []
+  expect texts_of(shuffled_and_merged(short_of(5 * few, 1.01e-9), seed, few)).size
+    == 2 * (1 + width)
 }
