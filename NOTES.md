@@ -17,10 +17,11 @@
 11. A merge never changes the number that my accumulator was set up to hold aside, and its verdicts go by that number.
 12. The plain total, means and expectations don't depend on how many items each run held aside, apart from rounding.
 13. A mean's error is right on its own scale, however far below the mean's last digit it is. So measuring an event as 1 or 0, or measuring its opposite, gives the same error to six digits, however I order, split and merge my items. That needs an error above about 1e-314, where a float has the digits to spare.
+14. A result that rests on exactly enough samples isn't flagged for its samples, however I order, split and merge my items. A mean whose terms are too small for a float to compare counts as resting on none.
 
 ## Other rules
 - If a merge is wrong in several ways, it's refused for the number of measurements first, then for the count, and then for what's held aside.
-- Too few items is `few`, which is 10 unless the caller changes it. They dominate when they carry half of the weight, of a mean or of an expectation. Anything with under `5 * few` effective samples is flagged too.
+- Too few items is `few`, which is 10 unless the caller changes it. They dominate when they carry half of the weight, of a mean or of an expectation. Anything that falls short of `5 * few` effective samples by more than one part in a billion is flagged too.
 - When measurements have both signs, any item is half of a mean or an expectation that's close enough to zero. So to carry it, the few also have to carry half of Σw²x², or else half of Σw|x|. That errs toward flagging: normal measurements around zero need about 150 items of equal weight to be balanced, and a few thousand if the log weights have a standard deviation of 1.
 - A measurement that's always zero is flagged, since "0 ± 0" for an event that no item saw would mislead.
 - An error that few items carry isn't flagged, if its mean or expectation isn't: 1,000 successes give a balanced "1 ± 0", and one failure among them a balanced "0.999 ± 0.001". Measuring the failures gets both flagged.
@@ -31,5 +32,5 @@
 - An item of zero weight is never held.
 - If every item with any weight is held, the cap is the lightest of them, so the capped means are unweighted.
 - If a measurement's weighted terms are so small that √(Σw²x² / Σw²) is under about 4.5e-308, a float can no longer compare them, so its mean has 0 effective samples and is flagged. Its expectation has no such limit.
-- A result that's exactly on a threshold can fall on either side by rounding. With exactly `5 * few` events among equal weights, the order of the items decides whether their mean is flagged.
+- If the held items carry exactly half of the weight, rounding can decide whether that warning is given. Such a result is flagged for its samples either way.
 - Every warning that applies is given, in the order of README.md's table, and thin means in the order of their measurements.

@@ -76,6 +76,8 @@ An error keeps its digits even if it's far below the mean's last digit, as in 1 
 | `few_effective_samples(n)` | The weights amount to fewer than `5 * few` samples. |
 | `thin_mean(i, n)` | Mean `i`, plain or capped, rests on fewer than `5 * few` samples, as when only a few items saw an event, or none did. |
 
+A number of samples that falls short of `5 * few` by no more than one part in a billion counts as enough, so rounding doesn't flag a result that rests on exactly enough. The held items' share has no such allowance.
+
 A result is flagged if any `few` items carry half of the weight, or half of a mean. If a measurement has both signs, that means half of Σw|x|, or else half of both Σwx and Σw²x², so a mean isn't flagged just for being near zero. In each case there are at most `4 * few` effective samples, which leaves room for rounding.
 
 A balanced verdict is about the items that you added. It can't tell that your simulation never reached some heavier ones.
@@ -122,7 +124,7 @@ An item's term is its weight times the measurement, or just its weight. All n it
 | `relative_error` | The error over the value's size. It's none if the value is zero, or if the ratio is too large for a float. |
 | `effective_samples` | How many items it rests on, by the same formula as a mean's. It's 0 if all of the terms are zero. |
 
-The verdict is `:dominated(expectation, warning)` if it rests on fewer than `5 * few` samples, and `warning.samples` gives them. Otherwise it's `:balanced(expectation)`, even if the report or another expectation is flagged. `ignoring_warnings()` takes the expectation out of either.
+The verdict is `:dominated(expectation, warning)` if it rests on fewer than `5 * few` samples, with the same allowance of one part in a billion, and `warning.samples` gives them. Otherwise it's `:balanced(expectation)`, even if the report or another expectation is flagged. `ignoring_warnings()` takes the expectation out of either.
 
 Terms that cancel may leave a trace of rounding, of either sign, in place of `:zero`. Terms that are nearly equal give their small error, down to the last bit of their measurements or log weights. But if their log weights are far apart, and their measurements make up for it, they're only told apart to about 1e-16 times that gap.
 
@@ -146,7 +148,7 @@ Proved of `assess`, unless it panics:
 
 Proved of `expectations`, unless it panics:
 - It fails exactly when there are no items. Otherwise `measurements` has `width` entries. Their order is only tested.
-- An expectation is flagged exactly when its `effective_samples` is under `5 * few`, and the warning gives that number.
+- An expectation is flagged exactly when its `effective_samples` falls short of `5 * few` by more than one part in a billion, and the warning gives that number.
 - An error is never negative, and a value of zero has no relative error.
 
 Checked on every call: `assess` and `expectations` panic rather than return a number that's infinite or NaN. That check covers only the numbers that they return, and not the steps that lead to them.
@@ -160,6 +162,7 @@ Only tested:
 - Both estimates and `heaviest_share` match them too when runs of up to 33,000 items are merged. So does the plain estimate when a run is doubled 54 times.
 - In runs of ten million items, the total, the mean, the weights' effective samples and `heaviest_share` keep 13 digits. That holds for one accumulator, for 400,000 merges in either direction, and for as many from runs that hold 10 to 30 aside.
 - A result is flagged whenever `few` items carry half of the weight or half of a mean, as described under Warnings. A thousand items with similar weights and normal measurements aren't flagged, even if their mean is zero.
+- Weights, means and expectations that rest on exactly enough samples aren't flagged, however they're ordered, split and merged.
 - The expectations match the textbook formulas to 1e-11 of their own terms' size, on runs of up to 256 items, however they're split and merged. That includes the largest and smallest floats, items of any weight that measure zero, and runs that are doubled 54 times. In the runs of ten million items, they keep 13 digits.
 - Terms that differ only in their last bits give their error to 11 digits.
 - A shift that doesn't round moves an expectation's logarithms, and changes no bit of the rest.

@@ -36,7 +36,13 @@ pub spec fn Verdict.report(self) -> Report {
 
 // If `few` items carry half of a sum, it has at most 4 * few effective samples. Asking for a
 // quarter more than that means that rounding can't let such a sum through.
-pub fn is_too_few(effective_samples: F64, few: Few) -> Bool { effective_samples < 5.0 * F64(few) }
+pub fn is_too_few(effective_samples: F64, few: Few) -> Bool {
+  falls_short(effective_samples, 5.0 * F64(few))
+}
+
+// The order of the items decides how a number of samples is rounded, so one part in a billion short
+// doesn't count.
+fn falls_short(samples: F64, target: F64) -> Bool { samples < target * 0.999_999_999 }
 
 pub fn judge(take report: Report, few: Few) -> Verdict {
   claim identical(result.report(), old report)
