@@ -6,7 +6,7 @@ import ./expectations { reads }
 import ./runs { Few, Sample, accumulate, in_any_order, width }
 
 // The report's warnings, and then those of the weight's expectation and of each measurement's.
-fn texts_of(accumulator: Accumulator) -> List<Text> {
+pub fn texts_of(accumulator: Accumulator) -> List<Text> {
   var texts = List<Text>()
   if accumulator.assess() is :dominated(_, warnings) {
     texts += warnings.map(warning => "{warning}")
