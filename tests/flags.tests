@@ -104,7 +104,7 @@ test "every warning that applies is given, in order" {
   add_copies(edit accumulator, 10, 0.0, [0.0, 1.0, 0.0])
   expect warnings_of(accumulator).map(warning => "{warning}") == [
     "the heaviest items carry 75.0% of the weight",
-    "the weights amount to only 1.8 samples",
+    "the weights amount to only 1.7 samples",
     "mean 0 rests on only 1.0 samples",
     "mean 2 rests on only 0.0 samples",
   ]

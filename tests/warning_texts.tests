@@ -1,8 +1,8 @@
 // How a warning prints its samples.
 
-import logweights { Accumulator }
+import logweights { Accumulator, TooFewSamples, Warning }
 import ./expectations { reads }
-import ./runs { in_any_order }
+import ./runs { enough_for, in_any_order }
 import ./thresholds { texts_of }
 
 // The samples that the warnings carry, in the same order as their texts.
@@ -47,4 +47,45 @@ test "samples are rounded down, though they're far from the threshold" {
   expect texts_of(all).first_items(2)
     == ["the weights amount to only 44.9 samples", "mean 0 rests on only 41.2 samples"]
   expect reads(samples_of(all)[0], "44.9036") and reads(samples_of(all)[1], "41.2716")
+}
+
+// The number that each kind of warning prints for these samples.
+fn printed(samples: F64) -> List<Text> {
+  texts = [
+    "{Warning.few_effective_samples(samples)}",
+    "{Warning.thin_mean(0, samples)}",
+    "{TooFewSamples { samples }}",
+  ]
+
+  texts.map(text => {
+    number = text.cut_text(" only ").1?.strip_suffix(" samples") else panic("it reads {text}")
+    copy number
+  })
+}
+
+// Up to here, one part in a billion is well under a tenth of a sample.
+type Tenths = Int where 0 <= it <= 100_000_000
+
+test "every warning rounds down, unless it's within one part in a billion of the next tenth" (
+  tenths: Tenths,
+  position: u8,
+) {
+  (low, high) = (F64(tenths) / 10.0, F64(tenths + 1) / 10.0)
+  between = low + 0.8 * (high - low) * F64(position) / 255.0
+  for samples in [low * (1.0 - 0.99e-9), low, between, high * (1.0 - 1.01e-9)] {
+    expect printed(samples) == List.filled(3, "{tenths / 10}.{tenths % 10}")
+  }
+}
+
+test "no warning prints a number that would have been enough, however many are held aside" (
+  number: u16,
+  zeros: u8,
+) {
+  few = (1 + Int(number)) * Int(10).pow(Int(zeros) % 10)
+  enough = enough_for(few)
+  for samples in [enough.nextafter(0.0), enough - 0.01, enough - 0.05, enough - 0.1] {
+    for digits in printed(samples) {
+      expect digits.to_float() is some(shown) and samples - 0.11 < shown < enough
+    }
+  }
 }
