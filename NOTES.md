@@ -18,6 +18,7 @@
 12. The plain total, means and expectations don't depend on how many items each run held aside, apart from rounding.
 13. A mean's error is right on its own scale, however far below the mean's last digit it is. So measuring an event as 1 or 0, or measuring its opposite, gives the same error to six digits, however I order, split and merge my items. That needs an error above about 1e-314, where a float has the digits to spare.
 14. A result that rests on exactly enough samples isn't flagged for its samples, however I order, split and merge my items. A mean whose terms are too small for a float to compare counts as resting on none.
+15. A warning never prints a number of samples that would have been enough.
 
 ## Other rules
 - If a merge is wrong in several ways, it's refused for the number of measurements first, then for the count, and then for what's held aside.
@@ -33,4 +34,5 @@
 - If every item with any weight is held, the cap is the lightest of them, so the capped means are unweighted.
 - If a measurement's weighted terms are so small that √(Σw²x² / Σw²) is under about 4.5e-308, a float can no longer compare them, so its mean has 0 effective samples and is flagged. Its expectation has no such limit.
 - If the held items carry exactly half of the weight, rounding can decide whether that warning is given. Such a result is flagged for its samples either way.
+- From 100 million samples on, one part in a billion is a tenth or more, so a tenth that's just under a threshold can itself be enough. A number isn't rounded up to the next tenth if, for any `few`, the number is too few and that tenth is enough: 999,999,998.95 prints as 999999998.9.
 - Every warning that applies is given, in the order of README.md's table, and thin means in the order of their measurements.

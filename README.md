@@ -78,6 +78,8 @@ An error keeps its digits even if it's far below the mean's last digit, as in 1 
 
 A number of samples that falls short of `5 * few` by no more than one part in a billion counts as enough, so rounding doesn't flag a result that rests on exactly enough. The held items' share has no such allowance.
 
+A warning's text rounds its samples down to one decimal, so it never prints a number that would have been enough. A number within one part in a billion of the next tenth prints as that tenth, so 49 events print as 49.0. The number that the warning carries isn't rounded.
+
 A result is flagged if any `few` items carry half of the weight, or half of a mean. If a measurement has both signs, that means half of Σw|x|, or else half of both Σwx and Σw²x², so a mean isn't flagged just for being near zero. In each case there are at most `4 * few` effective samples, which leaves room for rounding.
 
 A balanced verdict is about the items that you added. It can't tell that your simulation never reached some heavier ones.
@@ -163,6 +165,7 @@ Only tested:
 - In runs of ten million items, the total, the mean, the weights' effective samples and `heaviest_share` keep 13 digits. That holds for one accumulator, for 400,000 merges in either direction, and for as many from runs that hold 10 to 30 aside.
 - A result is flagged whenever `few` items carry half of the weight or half of a mean, as described under Warnings. A thousand items with similar weights and normal measurements aren't flagged, even if their mean is zero.
 - Weights, means and expectations that rest on exactly enough samples aren't flagged, however they're ordered, split and merged.
+- A warning's text rounds its samples down, and never to a number that would have been enough.
 - The expectations match the textbook formulas to 1e-11 of their own terms' size, on runs of up to 256 items, however they're split and merged. That includes the largest and smallest floats, items of any weight that measure zero, and runs that are doubled 54 times. In the runs of ten million items, they keep 13 digits.
 - Terms that differ only in their last bits give their error to 11 digits.
 - A shift that doesn't round moves an expectation's logarithms, and changes no bit of the rest.

@@ -3,7 +3,7 @@
 import ./cascade { Summary }
 import ./heaviest { Few, Finite, Item }
 import ./terms { SignedLog, Terms }
-import ./verdict { is_enough, is_too_few }
+import ./verdict { is_enough, is_too_few, rounded_down }
 
 pub data Expectation {
   value: SignedLog,
@@ -20,7 +20,7 @@ pub data TooFewSamples { samples: Finite }
 
 TooFewSamples is Shown {
   fn text(self) -> Text {
-    "the expectation rests on only {@samples.to_fixed(1)} samples"
+    "the expectation rests on only {rounded_down(@samples)} samples"
   }
 }
 

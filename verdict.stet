@@ -3,6 +3,9 @@
 import ./heaviest { Few }
 import ./report { Report }
 
+// The order of the items decides how their samples round, so one part in a billion is forgiven.
+const nearly_all = 0.999_999_999
+
 pub type Warning =
   | heaviest_items(F64)  // The items that were held aside carry this share: half or more.
   | few_effective_samples(F64)  // The weights amount to only this many samples.
@@ -13,8 +16,9 @@ Warning is Shown {
     match self {
       :heaviest_items(share) =>
         "the heaviest items carry {(100.0 * share).to_fixed(1)}% of the weight"
-      :few_effective_samples(samples) => "the weights amount to only {samples.to_fixed(1)} samples"
-      :thin_mean(at, samples) => "mean {at} rests on only {samples.to_fixed(1)} samples"
+      :few_effective_samples(samples) =>
+        "the weights amount to only {rounded_down(samples)} samples"
+      :thin_mean(at, samples) => "mean {at} rests on only {rounded_down(samples)} samples"
     }
   }
 }
@@ -40,9 +44,22 @@ pub fn is_too_few(effective_samples: F64, few: Few) -> Bool {
   falls_short(effective_samples, 5.0 * F64(few))
 }
 
-// The order of the items decides how a number of samples is rounded, so one part in a billion short
-// doesn't count.
-fn falls_short(samples: F64, target: F64) -> Bool { samples < target * 0.999_999_999 }
+fn falls_short(samples: F64, target: F64) -> Bool { samples < target * nearly_all }
+
+// Prints a warning's samples to one decimal, so that they never look like enough.
+pub fn rounded_down(samples: F64) -> Text {
+  tenths = (10.0 * samples).ceil()
+  next = tenths / 10.0
+  is_short = falls_short(samples, next) or crosses_a_threshold(samples, next)
+  (if is_short { (tenths - 1.0) / 10.0 } else { next }).to_fixed(1)
+}
+
+// Whether, for some `few`, the samples are too few and the next tenth is enough. From 100 million
+// on, a billionth is a tenth or more, so even a tenth that's below a threshold can be enough.
+fn crosses_a_threshold(samples: F64, next: F64) -> Bool {
+  threshold = 5.0 * (next / nearly_all / 5.0).round()
+  falls_short(samples, threshold) and not falls_short(next, threshold)
+}
 
 pub fn judge(take report: Report, few: Few) -> Verdict {
   claim identical(result.report(), old report)

@@ -83,9 +83,17 @@ test "no warning prints a number that would have been enough, however many are h
 ) {
   few = (1 + Int(number)) * Int(10).pow(Int(zeros) % 10)
   enough = enough_for(few)
-  for samples in [enough.nextafter(0.0), enough - 0.01, enough - 0.05, enough - 0.1] {
+  for gap in [0.0, 0.01, 0.05, 0.1] {
+    samples = (enough - gap).nextafter(0.0)
     for digits in printed(samples) {
       expect digits.to_float() is some(shown) and samples - 0.11 < shown < enough
     }
   }
+}
+
+test "a huge number prints as the next tenth, unless that would have been enough" {
+  expect printed(1e9)[0] == "1000000000.0" and printed(999_999_997.95)[0] == "999999998.0"
+
+  // With 200 million held aside, 999,999,999 samples are enough.
+  expect printed(999_999_998.95)[0] == "999999998.9"
 }
