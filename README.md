@@ -1,5 +1,5 @@
 # logweights
-A Stet package for totals and weighted means when the weights are too large or too small for a float, as in simulations of rare events. You give it each item's log weight and measurements. It gives back the log total, means with errors, the effective number of samples and an estimate with the heaviest weights capped. It also gives expectations, such as a rare event's chance, with their errors. It flags a result that too few items carry.
+A Stet package for totals and weighted means when the weights are too large or too small for a float, as in simulations of rare events. You give it each item's log weight and measurements. It gives back the log total, means with errors, the effective number of samples and an estimate with the heaviest weights capped. It also gives expectations, such as a rare event's chance, with their errors. It flags a result that too few items carry, but [can't tell what your draws never reached](#a-balanced-result-can-still-be-far-out).
 
 Add it with `stet add PATH/TO/THIS/FOLDER local/logweights`.
 
@@ -82,7 +82,22 @@ A warning's text rounds its samples down to one decimal, so it never prints a nu
 
 A result is flagged if any `few` items carry half of the weight, or half of a mean. If a measurement has both signs, that means half of Σw|x|, or else half of both Σwx and Σw²x², so a mean isn't flagged just for being near zero. In each case there are at most `4 * few` effective samples, which leaves room for rounding.
 
-A balanced verdict is about the items that you added. It can't tell that your simulation never reached some heavier ones.
+### A balanced result can still be far out
+A balanced verdict is about the items that you added. It can't tell that your simulation never reached some heavier ones, and nor can the error. That goes for expectations too.
+
+**Your draws need tails at least as wide as the real distribution's.** If they're narrower, much of the answer lies in heavy items that are seldom drawn, even though every weight is correct. For example, estimate a standard normal's mean square, which is 1, from 10,000 normal draws. Of 1,000 runs for each row, as measured by test/narrow_draws.stet:
+
+| The draws' standard deviation | Balanced | Of those, over three errors out |
+|-|-|-|
+| 1.5 | 1,000 | 2 |
+| 1.0 | 1,000 | 6 |
+| 0.7 | 941 | 46 |
+| 0.5 | 548 | 359 |
+| 0.3 | 230 | 230 |
+
+With an honest error, about 3 in 1,000 would be that far out.
+
+**Don't rerun until the verdict is balanced.** With draws that are too narrow, the flagged runs are the ones that drew a heavy item, so rerunning picks out the runs that missed the heavy items. Widen the draws instead.
 
 ## Expectations
 A mean divides by the total weight, and an expectation divides by the number of items.
