@@ -1,8 +1,5 @@
 # Notes
 
-## Open questions
-- Is it right to refuse a merge that would lose one of the heaviest items? A run keeps only sums of the items that it doesn't hold aside. So if it holds fewer than the receiver, an item that the receiver would have to report may be gone. Accepting every merge would break rule 4, so just those merges are refused. That's usual when a run that holds 10 goes into a similar one that holds 30, and certain when a run that has summed anything goes into a new accumulator that holds more. The other direction always works. The alternatives are to report fewer heaviest items after such a merge, or to let a run hold more than it reports.
-
 ## Rules that must always hold
 1. Finite log weights never overflow: whatever finite numbers I put in, every number that I get back is finite.
 2. Shifting all my log weights equally leaves the means unchanged, apart from rounding. It shifts an expectation's two logarithms by as much, and leaves the rest of it unchanged, however large the shift is.
@@ -21,6 +18,7 @@
 15. A warning never prints a number of samples that would have been enough.
 
 ## Other rules
+- A merge that would lose one of the heaviest items is refused, since a run keeps only sums of the items that it doesn't hold aside. Accepting it would break rule 4.
 - If a merge is wrong in several ways, it's refused for the number of measurements first, then for the count, and then for what's held aside.
 - Too few items is `few`, which is 10 unless the caller changes it. They dominate when they carry half of the weight, of a mean or of an expectation. Anything that falls short of `5 * few` effective samples by more than one part in a billion is flagged too.
 - When measurements have both signs, any item is half of a mean or an expectation that's close enough to zero. So to carry it, the few also have to carry half of Σw²x², or else half of Σw|x|. That errs toward flagging: normal measurements around zero need about 150 items of equal weight to be balanced, and a few thousand if the log weights have a standard deviation of 1.

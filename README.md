@@ -51,7 +51,9 @@ A merge that's refused changes nothing. There are three reasons:
 | `too_many_items` | The count would pass 2^63 − 1. |
 | `wrong_few(few)` | An item that `b` didn't hold aside belongs among `a`'s heaviest. `b` kept only its sums, so `a` couldn't report it or cap it. |
 
-**`wrong_few` can only happen if `b` holds fewer aside than `a`.** Even then, the merge is accepted if `b` holds all of its items that have any weight, or if the two hold `few` items between them that are at least as heavy as all that `b` didn't hold. Measurements break a tie in weight. Runs of the same simulation and length seldom meet that if their numbers are far apart, so:
+**`wrong_few` can only happen if `b` holds fewer aside than `a`.** Even then, the merge is accepted if `b` holds all of its items that have any weight, or if the two hold `few` items between them that are at least as heavy as all that `b` didn't hold. Measurements break a tie in weight. Runs of the same simulation and length seldom meet that if their numbers are far apart.
+
+**The order of merges can decide whether one is refused.** Say that `b` and `c` each hold 1 aside, `b` has log weights 0 and −1, and `c` has 1. A new accumulator that holds 2 refuses `b`, but accepts `c` and then `b`. Merging into the smallest number held aside avoids that, in any order. So:
 
 - To combine runs, merge into the one that holds the fewest aside, or into a new accumulator with that number.
 - To see how the capped estimate depends on `few`, make the run with the largest number that you'll want, and merge it into a new accumulator for each smaller one.

@@ -157,3 +157,19 @@ test "what a merge has summed can't come back in a third accumulator" {
   larger.merge(middle)
   expect heaviest_of(larger) == [(0.0, 1.0), (-0.5, 0.0)] and report_of(larger).log_cap == -1.0
 }
+
+test "the order of merges can decide a refusal, but not for the smallest number held aside" {
+  (b, c) = (holding(1, [(0.0, 1.0), (-1.0, 2.0)]), holding(1, [(1.0, 3.0)]))
+  var a = Accumulator.new(1, few: 2)
+  expect a.merge(b) fails :wrong_few(2)
+  expect a.count == 0
+  expect a.assess() fails :no_weight
+
+  a.merge(c)
+  a.merge(b)
+  expect a.count == 3 and heaviest_of(a) == [(1.0, 3.0), (0.0, 1.0)]
+
+  var smallest = Accumulator.new(1, few: 1)
+  for other in if each(false, true) { [b, c] } else { [c, b] } { smallest.merge(other) }
+  expect smallest.count == 3 and heaviest_of(smallest) == [(1.0, 3.0)]
+}
