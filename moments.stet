@@ -3,12 +3,15 @@
 // These are kept as averages and distances, and not as sums of powers, so they can't overflow, and
 // a large offset in the measurements doesn't cancel the error away.
 
-import hint
 import ./precise { Precise }
 import ./weights { Fraction, Mix, Weights }
 
 // Below this, a sum of squares may be missing terms that underflowed.
 const smallest_safe_square = 1e-290
+
+// These bring a number whose square doesn't fit in a float to where it does, without rounding it.
+const huge = F64(1).ldexp(600)
+const tiny = F64(1).ldexp(-600)
 
 // Each field is of the halved measurements, so that the gap between any two fits in a float.
 pub type Moments {
@@ -89,13 +92,11 @@ fn blend(a: Precise, a_share: Fraction, b: Precise, b_share: Fraction) -> Precis
 // Returns sqrt(x² + y² + z²), even if the squares don't fit in a float.
 pub fn norm(x: F64, y: F64, z: F64) -> F64 {
   squares = x * x + y * y + z * z
-  if smallest_safe_square <= squares <= F64.max_value() or x.abs() + y.abs() + z.abs() == 0.0 {
-    squares.sqrt()
-  } else {
-    // Without this, a vectorized loop works out both branches for every measurement.
-    hint.cold_path()
-    x.hypot(y).hypot(z)
-  }
+  if smallest_safe_square <= squares <= F64.max_value() { return squares.sqrt() }
+
+  // A vectorized loop works this out for every measurement, so `hypot` would be too slow here.
+  (scale, back) = if squares <= F64.max_value() { (huge, tiny) } else { (tiny, huge) }
+  back * ((scale * x).powi(2) + (scale * y).powi(2) + (scale * z).powi(2)).sqrt()
 }
 
 // Returns the fourth root of x⁴ + y⁴, even if the powers don't fit in a float. Neither is negative.
