@@ -181,7 +181,7 @@ Only tested:
 - Both estimates and `heaviest_share` match them too when runs of up to 33,000 items are merged. So does the plain estimate when a run is doubled 54 times.
 - In runs of ten million items, the total, the mean, the weights' effective samples and `heaviest_share` keep 13 digits. That holds for one accumulator, for 400,000 merges in either direction, and for as many from runs that hold 10 to 30 aside.
 - A result is flagged whenever `few` items carry half of the weight or half of a mean, as described under Warnings. A thousand items with similar weights and normal measurements aren't flagged, even if their mean is zero.
-- Weights, means and expectations that rest on exactly enough samples aren't flagged, however they're ordered, split and merged.
+- Weights, means and expectations that rest on exactly enough samples aren't flagged, however they're ordered, split and merged. The exception is a mean whose weighted terms are under about 4.5e-308, which a float can't compare, so it has 0 samples.
 - A warning's text rounds its samples down, and never to a number that would have been enough.
 - The expectations match the textbook formulas to 1e-11 of their own terms' size, on runs of up to 256 items, however they're split and merged. That includes the largest and smallest floats, items of any weight that measure zero, and runs that are doubled 54 times. In the runs of ten million items, they keep 13 digits.
 - Terms that differ only in their last bits give their error to 11 digits.
