@@ -84,6 +84,16 @@ test "a bad item is refused, and changes nothing" {
   expect_unchanged(accumulator, before)
 }
 
+test "an item that's wrong in several ways is refused for the first of them" {
+  nan = F64.nan()
+  var accumulator = Accumulator.new(2)
+  expect accumulator.add(nan, [nan]) fails :bad_log_weight
+  expect accumulator.add(0.0, [nan]) fails :wrong_width(2)
+  expect accumulator.add(0.0, [nan, F64.infinity()]) fails :bad_measurement(0)
+  expect accumulator.add(zero_weight, [nan, 0.0]) fails :bad_measurement(0)
+  expect accumulator.count == 0
+}
+
 fn message_for(problem: Problem) -> Text { "{problem}" }
 
 test message_for {
@@ -147,6 +157,18 @@ test "a merge that's refused changes nothing" {
   expect accumulator.merge(with_weights([0.0])) fails :wrong_width(1)
   expect accumulator.merge(with_items(List.filled(4, (0.0, 1.0)), few: 3)) fails :wrong_few(10)
   expect_unchanged(accumulator, with_items([(0.0, 1.0)]))
+}
+
+test "a merge that's wrong in all three ways is refused for its width" {
+  var all = with_items([(0.0, 1.0)], few: 2), other = Accumulator.new(2, few: 1)
+  other.add(5.0, [1.0, 1.0])
+  for _ in 0..62 {
+    all.merge(copy all)
+    other.merge(copy other)
+  }
+
+  expect all.merge(other) fails :wrong_width(1)
+  expect all.count == 1 << 62
 }
 
 test "the count is exact up to the largest Int, and more items are refused" {

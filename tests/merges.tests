@@ -173,3 +173,19 @@ test "the order of merges can decide a refusal, but not for the smallest number 
   for other in if each(false, true) { [b, c] } else { [c, b] } { smallest.merge(other) }
   expect smallest.count == 3 and heaviest_of(smallest) == [(1.0, 3.0)]
 }
+
+test "a finite stand-in for a weight of zero can become the cap" {
+  is_stand_in = each(false, true)
+  miss = (if is_stand_in { -1e300 } else { zero_weight }, 0.0)
+  all = holding(10, List.filled_by(5, i => (-F64(i), 1.0)) + List.filled(995, miss))
+
+  :dominated(report, _) = all.assess() else panic("five items are too few")
+  expect report.estimate.means[0].value == 1.0 and reads(report.estimate.log_total, "0.451914")
+  if is_stand_in {
+    expect report.log_cap == -1e300 and report.capped.log_total == -1e300
+    expect reads(report.capped.means[0].value, "0.005000")
+  } else {
+    expect report.log_cap == -4.0 and reads(report.capped.log_total, "-2.390562")
+    expect report.capped.means[0].value == 1.0
+  }
+}

@@ -2,7 +2,7 @@
 
 import logweights { Accumulator }
 import random
-import ./expectations { reads }
+import ./expectations { log_of, reads }
 import ./runs { Few, Sample, accumulate, in_any_order, width }
 
 // The report's warnings, and then those of the weight's expectation and of each measurement's.
@@ -90,4 +90,37 @@ test "one part in a billion short is enough for every verdict, and any more is f
   expect texts_of(shuffled_and_merged(short_of(5 * few, 0.99e-9), seed, few)) == []
   expect texts_of(shuffled_and_merged(short_of(5 * few, 1.01e-9), seed, few)).size
     == 2 * (1 + width)
+}
+
+test "one failure among 1,000 successes is flagged only if the failures are what's measured" {
+  successes = in_any_order([(1000, 0.0, 1.0), (1, 0.0, 0.0)])
+  expect texts_of(successes) == []
+  success = successes.assess().ignoring_warnings().estimate.means[0]
+  expect reads(success.value, "0.999001") and reads(success.error, "0.000998502")
+
+  failures = in_any_order([(1000, 0.0, 0.0), (1, 0.0, 1.0)])
+  expect texts_of(failures)
+    == ["mean 0 rests on only 1.0 samples", "the expectation rests on only 1.0 samples"]
+  expect failures.expectations().weight is :balanced(_)
+  failure = failures.assess().ignoring_warnings().estimate.means[0]
+  expect reads(failure.value, "0.000999001") and reads(failure.error, "0.000998502")
+}
+
+test "ten items that are all of a mean aren't flagged if the others make most of its noise" {
+  all = in_any_order([(5000, 0.0, 1.0), (5000, 0.0, -1.0), (10, 0.0, 25.0)])
+  expect texts_of(all) == []
+
+  mean = all.assess().ignoring_warnings().estimate.means[0]
+  expect reads(mean.value, "0.0249750") and reads(mean.error, "0.0127324")
+  expect reads(mean.effective_samples, "67.4274")
+  expect reads(all.expectations().measurements[0].ignoring_warnings().relative_error, "0.509804")
+}
+
+test "50 terms that a float can't compare flag their mean, but not their expectation" {
+  all = in_any_order([(50, 0.0, 1e-308), (50, 0.0, 0.0)])
+  expect texts_of(all) == ["mean 0 rests on only 0.0 samples"]
+
+  found = all.expectations().measurements[0].ignoring_warnings()
+  expect reads(log_of(found.value), "-709.889356") and reads(found.relative_error, "0.100000")
+  expect reads(found.effective_samples, "50.0000")
 }
