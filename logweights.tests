@@ -1,24 +1,10 @@
-const zero_weight = -F64.infinity()
-
-fn with_weights(log_weights: [F64]) -> Accumulator {
-  var accumulator = Accumulator.new(0)
-  for log_weight in log_weights { accumulator.add(log_weight, []) }
-  accumulator
-}
-
-// Each pair is an item's log weight and its one measurement.
-fn with_items(pairs: [(F64, F64)], few: Few = 10) -> Accumulator {
-  var accumulator = Accumulator.new(1, few)
-  for (log_weight, measurement) in pairs { accumulator.add(log_weight, [measurement]) }
-  accumulator
-}
+import ./tests/helpers/accumulators { with_items, with_weights, zero_weight }
+import ./tests/helpers/answers { is_close }
 
 // This is tried with all of the items held aside, and with only one.
 fn mean_of(pairs: [(F64, F64)]) -> Mean {
   with_items(pairs, each(10, 1)).assess().ignoring_warnings().estimate.means[0]
 }
-
-fn is_close(actual: F64, expected: F64) -> Bool { actual.is_near(expected, 1e-12 * expected.abs()) }
 
 fn expect_unchanged(after: Accumulator, before: Accumulator) {
   expect after.width == before.width and after.count == before.count

@@ -1,41 +1,9 @@
 // Expectations whose answers are known.
 
-import logweights { Accumulator, Expectation, ExpectationVerdict, SignedLog, TooFewSamples }
+import logweights { Accumulator, Expectation }
 import random
-
-const zero_weight = -F64.infinity()
-
-fn copies_of(copies: Int, log_weight: F64, measurements: [F64], few: Int = 10) -> Accumulator {
-  var accumulator = Accumulator.new(measurements.size, few)
-  for _ in 0..copies { accumulator.add(log_weight, measurements) }
-  accumulator
-}
-
-fn add_copies(edit accumulator: Accumulator, copies: Int, log_weight: F64, measurements: [F64]) {
-  for _ in 0..copies { accumulator.add(log_weight, measurements) }
-}
-
-fn balanced(verdict: ExpectationVerdict) -> Expectation {
-  :balanced(found) = verdict else panic("it shouldn't be flagged: {verdict}")
-  found
-}
-
-pub fn flagged(verdict: ExpectationVerdict) -> Expectation {
-  :dominated(found, warning) = verdict else panic("it should be flagged: {verdict}")
-  expect warning == TooFewSamples { samples: found.effective_samples }
-  found
-}
-
-// Whether the number rounds to just these digits.
-pub fn reads(number: F64?, digits: Str) -> Bool {
-  places = digits.cut('.').1?.size else 0
-  number is some(x) and x.to_fixed(places) == digits
-}
-
-pub fn log_of(number: SignedLog) -> F64 {
-  :positive(log) = number else panic("{number} should be positive")
-  log
-}
+import ./helpers/accumulators { add_copies, with_copies, zero_weight }
+import ./helpers/answers { balanced, flagged, log_of, reads }
 
 fn expect_spread(found: Expectation, relative_error: Str, samples: F64) {
   expect reads(found.relative_error, relative_error)
@@ -50,7 +18,7 @@ fn three_groups(log_weight: F64) -> (Expectation, Expectation) {
   for at in each([0, 1, 2], [0, 2, 1], [1, 0, 2], [1, 2, 0], [2, 0, 1], [2, 1, 0]) {
     (copies, group_weight, x) = groups[at]
     if is_merged {
-      all.merge(copies_of(copies, group_weight, [x]))
+      all.merge(with_copies(copies, group_weight, [x]))
     } else {
       add_copies(edit all, copies, group_weight, [x])
     }
@@ -78,7 +46,7 @@ test "logarithms that have lost their decimals leave the rest as it was" {
 }
 
 test "items that measure zero don't drown an expectation, as they do a mean" {
-  var all = copies_of(1, 0.0, [0.0, 0.0])
+  var all = with_copies(1, 0.0, [0.0, 0.0])
   add_copies(edit all, 899, -2000.0, [1.0, 0.0])
   add_copies(edit all, 100, -9000.0, [0.0, -2.0])
   found = all.expectations()
@@ -100,7 +68,7 @@ test "items that measure zero don't drown an expectation, as they do a mean" {
 }
 
 test "terms that cancel aren't flagged until one item carries what's left" {
-  var all = copies_of(5000, 700.0, [1.0])
+  var all = with_copies(5000, 700.0, [1.0])
   add_copies(edit all, 5000, 700.0, [-1.0])
   cancelled = balanced(all.expectations().measurements[0])
   expect cancelled.value is :zero or (cancelled.value.log_size() is some(log) and log < 670.0)
@@ -114,7 +82,7 @@ test "terms that cancel aren't flagged until one item carries what's left" {
 }
 
 test "terms that are nearly equal give their small error" {
-  var all = copies_of(5000, -5000.0, [1_000_000_001.0])
+  var all = with_copies(5000, -5000.0, [1_000_000_001.0])
   add_copies(edit all, 5000, -5000.0, [999_999_999.0])
   measured = balanced(all.expectations().measurements[0])
   expect reads(log_of(measured.value), "-4979.276734")
@@ -126,7 +94,7 @@ test "terms that are nearly equal give their small error" {
 
 test "the largest and smallest floats can be mixed" {
   most = F64.max_value()
-  var all = copies_of(100, most, [most, 0.0])
+  var all = with_copies(100, most, [most, 0.0])
   add_copies(edit all, 100, -most, [0.0, 5e-324])
   found = all.expectations()
   for (verdict, log) in [
@@ -185,7 +153,7 @@ test "the README's example of a chance gives what it says" {
 }
 
 fn warning_for_equal_items(copies: Int, few: Int) -> Text? {
-  match copies_of(copies, -900.0, [], few).expectations().weight {
+  match with_copies(copies, -900.0, [], few).expectations().weight {
     :balanced(_) => none
     :dominated(_, warning) => "{warning}"
   }

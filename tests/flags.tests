@@ -1,23 +1,11 @@
 // When a result is flagged as dominated, and when it isn't.
 
-import logweights { Accumulator, Warning }
+import logweights { Accumulator }
 import math
 import random
+import ./helpers/accumulators { add_copies, zero_weight }
+import ./helpers/answers { warnings_of }
 import ./runs { Few, Run, Sample, accumulate, relative_weights, width }
-
-fn add_copies(edit accumulator: Accumulator, copies: Int, log_weight: F64, measurements: [F64]) {
-  for _ in 0..copies { accumulator.add(log_weight, measurements) }
-}
-
-fn warnings_of(accumulator: Accumulator) -> List<Warning> {
-  match accumulator.assess() {
-    :balanced(_) => []
-    :dominated(_, warnings) => {
-      expect not warnings.is_empty()
-      warnings
-    }
-  }
-}
 
 fn warnings_for_equal_items(copies: Int, few: Int) -> List<Text> {
   var accumulator = Accumulator.new(0, few)
@@ -37,7 +25,7 @@ test warnings_for_equal_items {
 
 test "items of zero weight don't make up the numbers" {
   var accumulator = Accumulator.new(0)
-  add_copies(edit accumulator, 1000, -F64.infinity(), [])
+  add_copies(edit accumulator, 1000, zero_weight, [])
   add_copies(edit accumulator, 3, 0.0, [])
   expect warnings_of(accumulator) == [:heaviest_items(1.0), :few_effective_samples(3.0)]
 }

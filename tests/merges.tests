@@ -1,29 +1,10 @@
 // Merges between accumulators that hold different numbers aside.
 
-import logweights { Accumulator, Mean, Report }
-import ./expectations { flagged, log_of, reads }
+import logweights { Accumulator }
+import ./helpers/accumulators { Pair, with_items, zero_weight }
+import ./helpers/answers { expect_mean, flagged, heaviest_of, log_of, reads, report_of }
 
-// An item's log weight and its one measurement.
-type Pair = (F64, F64)
-
-const zero_weight = -F64.infinity()
 const three_items: List<Pair> = [(0.0, 1.0), (-1.0, 2.0), (-2.0, 3.0)]
-
-fn holding(few: Int, pairs: [Pair]) -> Accumulator {
-  var accumulator = Accumulator.new(1, few)
-  for (log_weight, measurement) in pairs { accumulator.add(log_weight, [measurement]) }
-  accumulator
-}
-
-fn report_of(accumulator: Accumulator) -> Report { accumulator.assess().ignoring_warnings() }
-
-fn heaviest_of(accumulator: Accumulator) -> List<Pair> {
-  report_of(accumulator).heaviest.map(item => (item.log_weight, item.measurements[0]))
-}
-
-fn expect_mean(mean: Mean, value: Str, error: Str) {
-  expect reads(mean.value, value) and reads(mean.error, error)
-}
 
 // Whether the report is flagged, then the weight's expectation, and then the measurement's.
 fn flags_of(accumulator: Accumulator) -> List<Bool> {
@@ -36,8 +17,8 @@ fn flags_of(accumulator: Accumulator) -> List<Bool> {
 }
 
 test "a run that holds more aside is merged, and the receiver keeps its own number" {
-  var all = holding(2, three_items)
-  other = holding(4, [(1.0, 4.0), (-0.5, 5.0), (-3.0, 6.0), (-4.0, 7.0), (-5.0, 8.0)])
+  var all = with_items(three_items, few: 2)
+  other = with_items([(1.0, 4.0), (-0.5, 5.0), (-3.0, 6.0), (-4.0, 7.0), (-5.0, 8.0)], few: 4)
   all.merge(other)
 
   report = report_of(all)
@@ -52,7 +33,7 @@ test "a run that holds more aside is merged, and the receiver keeps its own numb
 }
 
 test "a flagged run is balanced in a new accumulator that holds fewer aside" {
-  other = holding(30, List.filled_by(100, i => (700.0, F64(i + 1))))
+  other = with_items(List.filled_by(100, i => (700.0, F64(i + 1))), few: 30)
   expect flags_of(other) == [true, true, true]
 
   var all = Accumulator.new(1, few: 10)
@@ -67,8 +48,8 @@ test "a flagged run is balanced in a new accumulator that holds fewer aside" {
 }
 
 test "a run that holds fewer aside is merged, with its items of zero weight" {
-  var all = holding(4, three_items)
-  all.merge(holding(2, [(1.0, 4.0), (-3.0, 6.0)] + List.filled(3, (zero_weight, 9.0))))
+  var all = with_items(three_items, few: 4)
+  all.merge(with_items([(1.0, 4.0), (-3.0, 6.0)] + List.filled(3, (zero_weight, 9.0)), few: 2))
 
   report = report_of(all)
   expect all.count == 8 and heaviest_of(all) == [(1.0, 4.0), (0.0, 1.0), (-1.0, 2.0), (-2.0, 3.0)]
@@ -78,8 +59,8 @@ test "a run that holds fewer aside is merged, with its items of zero weight" {
 }
 
 test "a run that holds fewer aside is merged if the items that it summed are light" {
-  var all = holding(3, [(-5000.0, 1.0), (-5001.0, 2.0), (-5002.0, 3.0), (-5003.0, 4.0)])
-  all.merge(holding(1, [(-4999.0, 5.0), (-5006.0, 6.0), (-5007.0, 7.0)]))
+  var all = with_items([(-5000.0, 1.0), (-5001.0, 2.0), (-5002.0, 3.0), (-5003.0, 4.0)], few: 3)
+  all.merge(with_items([(-4999.0, 5.0), (-5006.0, 6.0), (-5007.0, 7.0)], few: 1))
 
   report = report_of(all)
   expect all.count == 7 and heaviest_of(all) == [(-4999.0, 5.0), (-5000.0, 1.0), (-5001.0, 2.0)]
@@ -89,10 +70,10 @@ test "a run that holds fewer aside is merged if the items that it summed are lig
 }
 
 test "a balanced run is judged by the number that the receiver holds aside" {
-  other = holding(2, List.filled(15, (-0.1, 2.0)))
+  other = with_items(List.filled(15, (-0.1, 2.0)), few: 2)
   expect flags_of(other) == [false, false, false]
 
-  var all = holding(10, List.filled(30, (0.0, 1.0)))
+  var all = with_items(List.filled(30, (0.0, 1.0)), few: 10)
   all.merge(other)
   expect all.assess() is :dominated(_, [:few_effective_samples(weights), :thin_mean(0, mean)])
     and reads(weights, "44.9036")
@@ -111,18 +92,18 @@ fn expect_same_answers(after: Accumulator, before: Accumulator) {
 
 test "a new accumulator adds nothing, whatever it holds aside, but its width has to match" {
   few = each(1, 50)
-  var all = holding(2, three_items)
+  var all = with_items(three_items, few: 2)
   all.merge(Accumulator.new(1, few))
-  expect_same_answers(all, holding(2, three_items))
+  expect_same_answers(all, with_items(three_items, few: 2))
 
   expect all.merge(Accumulator.new(2, few)) fails :wrong_width(1)
-  expect_same_answers(all, holding(2, three_items))
+  expect_same_answers(all, with_items(three_items, few: 2))
 }
 
 // The receiver holds three aside, and the other run one. This is none if the merge is refused.
 fn heaviest_after_merge(own: [Pair], others: [Pair]) -> List<Pair>? {
-  var all = holding(3, own)
-  all.merge(holding(1, others)) catch :wrong_few(3) { return none }
+  var all = with_items(own, few: 3)
+  all.merge(with_items(others, few: 1)) catch :wrong_few(3) { return none }
   heaviest_of(all)
 }
 
@@ -147,11 +128,11 @@ test "a summed item that ties with the last place is refused only if it wins the
 
 test "what a merge has summed can't come back in a third accumulator" {
   var middle = Accumulator.new(1, few: 1)
-  middle.merge(holding(each(1, 3), three_items))
+  middle.merge(with_items(three_items, few: each(1, 3)))
 
-  var larger = holding(2, [(-1.5, 0.0)])
+  var larger = with_items([(-1.5, 0.0)], few: 2)
   expect larger.merge(middle) fails :wrong_few(2)
-  expect_same_answers(larger, holding(2, [(-1.5, 0.0)]))
+  expect_same_answers(larger, with_items([(-1.5, 0.0)], few: 2))
 
   larger.add(-0.5, [0.0])
   larger.merge(middle)
@@ -159,7 +140,7 @@ test "what a merge has summed can't come back in a third accumulator" {
 }
 
 test "the order of merges can decide a refusal, but not for the smallest number held aside" {
-  (b, c) = (holding(1, [(0.0, 1.0), (-1.0, 2.0)]), holding(1, [(1.0, 3.0)]))
+  (b, c) = (with_items([(0.0, 1.0), (-1.0, 2.0)], few: 1), with_items([(1.0, 3.0)], few: 1))
   var a = Accumulator.new(1, few: 2)
   expect a.merge(b) fails :wrong_few(2)
   expect a.count == 0
@@ -177,7 +158,7 @@ test "the order of merges can decide a refusal, but not for the smallest number 
 test "a finite stand-in for a weight of zero can become the cap" {
   is_stand_in = each(false, true)
   miss = (if is_stand_in { -1e300 } else { zero_weight }, 0.0)
-  all = holding(10, List.filled_by(5, i => (-F64(i), 1.0)) + List.filled(995, miss))
+  all = with_items(List.filled_by(5, i => (-F64(i), 1.0)) + List.filled(995, miss), few: 10)
 
   :dominated(report, _) = all.assess() else panic("five items are too few")
   expect report.estimate.means[0].value == 1.0 and reads(report.estimate.log_total, "0.451914")

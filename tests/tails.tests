@@ -4,6 +4,7 @@
 import logweights { Estimate }
 import math
 import random
+import ./helpers/answers { warnings_of }
 import ./runs { Few, Sample, accumulate, width }
 
 // A logarithm near 2,000 is only good to about 1e-13, and the formulas add a few of them.
@@ -156,11 +157,7 @@ test "a mean that a few items carry is flagged, across the whole range of floats
   // These extra items even out the weights, so that only a mean can be dominated.
   samples = wide_samples(seed, 1 + Int(size))
     + List.filled(10 * few, Sample { log_weight: 0.0, measurements: List.filled(width, 0.0) })
-  warnings = match accumulate(samples, seed, few).assess() {
-    :balanced(_) => []
-    :dominated(_, warnings) => warnings
-  }
-
+  warnings = warnings_of(accumulate(samples, seed, few))
   for column in 0..width {
     if carried_share(log_terms(samples, sample => sample.measurements[column]), few) >= 0.5 {
       expect warnings.any(warning => warning is :thin_mean(at, _) and at == column)

@@ -2,23 +2,8 @@
 
 import logweights { Accumulator }
 import random
-import ./expectations { log_of, reads }
+import ./helpers/answers { log_of, reads, texts_of }
 import ./runs { Few, Sample, accumulate, in_any_order, width }
-
-// The report's warnings, and then those of the weight's expectation and of each measurement's.
-pub fn texts_of(accumulator: Accumulator) -> List<Text> {
-  var texts = List<Text>()
-  if accumulator.assess() is :dominated(_, warnings) {
-    texts += warnings.map(warning => "{warning}")
-  }
-
-  found = accumulator.expectations()
-  for verdict in [found.weight] + found.measurements {
-    if verdict is :dominated(_, warning) { texts.push("{warning}") }
-  }
-
-  texts
-}
 
 test "50 events among 1,000 equal weights are enough, in any order" {
   all = in_any_order([(50, 0.0, 1.0), (950, 0.0, 0.0)])

@@ -1,9 +1,8 @@
 // How a warning prints its samples.
 
 import logweights { Accumulator, TooFewSamples, Warning }
-import ./expectations { reads }
+import ./helpers/answers { reads, texts_of }
 import ./runs { enough_for, in_any_order }
-import ./thresholds { texts_of }
 
 // The samples that the warnings carry, in the same order as their texts.
 fn samples_of(accumulator: Accumulator) -> List<F64> {
