@@ -3,9 +3,9 @@
 import logweights { Accumulator, Expectation, ExpectationVerdict, SignedLog }
 import math
 import random
-import ./extremes { extreme_samples, shifted }
-import ./runs { Few, Run, Sample, accumulate, enough_for, width }
-import ./tails { wide_samples }
+import ./helpers/accumulators { accumulate }
+import ./helpers/samples { Run, Sample, SmallFew, extreme_samples, shifted, wide_samples, width }
+import ./helpers/textbook { enough_for, is_carried_by }
 
 // A logarithm near 2,000 is only good to about 1e-13, and the formulas add a few of them.
 const tolerance = 1e-11
@@ -99,7 +99,7 @@ test "merged pieces give the textbook expectations" (run: Run, seed: u32) {
 test "expectations are the textbook ones across the whole range of floats" (
   seed: u32,
   size: u8,
-  few: Few,
+  few: SmallFew,
 ) {
   expect_all_textbook(wide_samples(seed, 1 + Int(size)), seed, few)
 }
@@ -132,7 +132,7 @@ test "a run that's merged with itself keeps its expectations, at any size" (run:
 test "terms that differ only in their last bits give their error, however they're merged" (
   seed: u32,
   size: u8,
-  few: Few,
+  few: SmallFew,
 ) {
   var rng = random.new(seed)
   steps = [0.0, 1.0] + List.filled_by(Int(size), _ => F64(rng.between(-4, 4)))
@@ -185,7 +185,7 @@ test "a shift moves the logarithms, and changes no bit of the rest" (
 test "items that measure zero only add to the count, whatever they weigh" (
   seed: u32,
   size: u8,
-  few: Few,
+  few: SmallFew,
 ) {
   samples = wide_samples(seed, 1 + Int(size))
   misses = [F64.max_value(), 1e6, 0.0, F64.min_value(), -F64.infinity()].map(log_weight => Sample {
@@ -200,12 +200,6 @@ test "items that measure zero only add to the count, whatever they weigh" (
     list = listed(samples, 1 + column)
     expect_textbook(verdict, Listed { ..list, terms: list.terms + misses.map(_ => 0.0) }, few)
   }
-}
-
-// Whether some `few` of the amounts make up half of their sum.
-fn is_carried_by(few: Int, amounts: [F64]) -> Bool {
-  math.exact_sum(amounts.sorted_by(amount => amount).last_items(few))
-    >= 0.5 * math.exact_sum(amounts)
 }
 
 test "an expectation is flagged whenever a few items carry half of it" (run: Run, seed: u32) {

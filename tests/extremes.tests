@@ -1,12 +1,8 @@
 // The rules that hold however large or small the numbers are.
 
 import logweights { Estimate }
-import random
-import ./runs { Run, Sample, accumulate, width }
-
-pub fn shifted(samples: [Sample], shift: F64) -> List<Sample> {
-  samples.map(sample => Sample { ..sample, log_weight: sample.log_weight + shift })
-}
+import ./helpers/accumulators { accumulate }
+import ./helpers/samples { Run, Sample, extreme_samples, shifted }
 
 // The plain estimate before and after a shift, and then the capped one.
 fn around_shift(run: Run, seed: u32, shift: F64) -> List<(Estimate, Estimate)> {
@@ -27,38 +23,6 @@ test "a shift that rounds changes the means only by rounding" (run: Run, seed: u
   for (before, after) in around_shift(run, seed, F64(steps) / 0.7) {
     for i, mean in after.means { expect mean.value.is_near(before.means[i].value, 1e-10) }
   }
-}
-
-const magnitudes = [
-  0.0,
-  5e-324,
-  1.5e-323,
-  1e-308,
-  1e-160,
-  0.1,
-  1.0,
-  709.0,
-  746.0,
-  1420.0,
-  1e160,
-  1e308,
-  F64.max_value(),
-]
-
-// Draws up to four extreme numbers, so that a run often has the same ones many times.
-fn extreme_numbers(edit rng: random.Rng) -> List<F64> {
-  rng.sample(magnitudes, 1 + rng.below(2))
-    .flat_map(x => if rng.chance(0.7) { [x, -x] } else { [x, x] })
-}
-
-pub fn extreme_samples(seed: u32, size: Size) -> List<Sample> {
-  var rng = random.new(seed)
-  log_weights = extreme_numbers(edit rng)
-  values = extreme_numbers(edit rng)
-  List.filled_by(size, _ => Sample {
-    log_weight: log_weights[rng.below(log_weights.size)],
-    measurements: List.filled_by(width, _ => values[rng.below(values.size)]),
-  })
 }
 
 fn expect_in_range(estimate: Estimate, samples: [Sample]) {

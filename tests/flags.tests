@@ -3,9 +3,10 @@
 import logweights { Accumulator }
 import math
 import random
-import ./helpers/accumulators { add_copies, zero_weight }
+import ./helpers/accumulators { accumulate, add_copies, zero_weight }
 import ./helpers/answers { warnings_of }
-import ./runs { Few, Run, Sample, accumulate, relative_weights, width }
+import ./helpers/samples { Run, Sample, SmallFew, width }
+import ./helpers/textbook { is_carried_by, relative_weights }
 
 fn warnings_for_equal_items(copies: Int, few: Int) -> List<Text> {
   var accumulator = Accumulator.new(0, few)
@@ -106,12 +107,6 @@ test "a mean whose terms are too small for a float to compare is flagged" {
   expect warnings_of(small).is_empty()
 }
 
-// Whether some `few` of the amounts make up half of their sum.
-fn is_carried_by(few: Int, amounts: [F64]) -> Bool {
-  math.exact_sum(amounts.sorted_by(amount => amount).last_items(few))
-    >= 0.5 * math.exact_sum(amounts)
-}
-
 test "a result is flagged whenever a few items carry half of the weight" (run: Run, seed: u32) {
   samples = run.samples()
   if is_carried_by(run.few, relative_weights(samples)) {
@@ -151,7 +146,7 @@ fn crowd(edit rng: random.Rng) -> List<Sample> {
 
 // Up to `few` items that move one of the crowd's means by more than its value, and add more to its
 // noise than the whole crowd does. They do it by their weights, their measurements or both.
-fn giants(edit rng: random.Rng, samples: [Sample], column: Int, few: Few) -> List<Sample> {
+fn giants(edit rng: random.Rng, samples: [Sample], column: Int, few: SmallFew) -> List<Sample> {
   terms = samples.map(sample => sample.log_weight.exp() * sample.measurements[column])
   count = 1 + rng.below(few)
   least = max(
@@ -176,7 +171,7 @@ fn in_units(samples: [Sample], unit: F64) -> List<Sample> {
 
 test "a mean is flagged once a few items take it over, whatever the others' signs, and not before" (
   seed: u32,
-  few: Few,
+  few: SmallFew,
 ) {
   var rng = random.new(seed)
   unit = F64(10).powi(rng.between(-290, 290))
@@ -192,7 +187,7 @@ test "a mean is flagged once a few items take it over, whatever the others' sign
 
 test "an expectation is flagged once a few items take it over, and the others' aren't" (
   seed: u32,
-  few: Few,
+  few: SmallFew,
 ) {
   var rng = random.new(seed)
   var all = crowd(edit rng)

@@ -4,9 +4,9 @@ import logweights { Accumulator, Estimate, Mean, Report }
 import math
 import random
 import ./expectation_model { expect_textbook_expectations }
-import ./runs {
-  Few, Run, Sample, accumulate, enough_for, largest_log_weight, relative_weights, width,
-}
+import ./helpers/accumulators { accumulate }
+import ./helpers/samples { Run, Sample, SmallFew, tied_samples, width }
+import ./helpers/textbook { enough_for, largest_log_weight, relative_weights }
 
 fn plain_effective_samples(terms: [F64]) -> F64 {
   total = math.exact_sum(terms)
@@ -108,19 +108,10 @@ test "merged pieces hold exactly the heaviest items" (run: Run, seed: u32) {
   expect report.heaviest_share.is_near(share_of_first(run.few, samples), 1e-13)
 }
 
-// With so few values, items often agree in their weight and in some or all of their measurements.
-fn tied_samples(seed: u32, size: Size) -> List<Sample> {
-  var rng = random.new(seed)
-  List.filled_by(size, _ => Sample {
-    log_weight: F64(rng.below(2)),
-    measurements: List.filled_by(width, _ => F64(rng.below(3) - 1)),
-  })
-}
-
 test "ties are broken by each measurement in turn, however the items are merged" (
   seed: u32,
   size: u8,
-  few: Few,
+  few: SmallFew,
 ) {
   samples = tied_samples(seed, 1 + Int(size))
   report = accumulate(samples, seed, few).assess().ignoring_warnings()

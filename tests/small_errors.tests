@@ -2,7 +2,9 @@
 
 import logweights { Accumulator }
 import random
-import ./runs { Few, Sample, accumulate, in_any_order }
+import ./helpers/accumulators { in_any_order, shuffled_and_merged }
+import ./helpers/answers { report_of }
+import ./helpers/samples { Sample, SmallFew }
 
 // Whether the number rounds to the expected one, which has six digits.
 fn has_six_digits(number: F64, expected: F64) -> Bool {
@@ -44,16 +46,14 @@ test "a mean of 300 has an error that's below its last digit" {
 }
 
 // The plain error and the capped one. The seed decides the order, and how the items are merged.
-fn errors_of(take samples: List<Sample>, seed: u32, few: Few) -> List<F64> {
-  var rng = random.new(seed)
-  rng.shuffle(edit samples)
-  report = accumulate(samples, seed, few, columns: 1).assess().ignoring_warnings()
+fn errors_of(samples: [Sample], seed: u32, few: SmallFew) -> List<F64> {
+  report = report_of(shuffled_and_merged(samples, seed, few, columns: 1))
   [report.estimate.means[0].error, report.capped.means[0].error]
 }
 
 test "an event and its opposite have the same error, however each is ordered and merged" (
   seed: u32,
-  few: Few,
+  few: SmallFew,
 ) {
   var rng = random.new(seed)
   depth = 690.0 * rng.float().powi(2)

@@ -4,33 +4,15 @@
 import logweights { Estimate }
 import math
 import random
+import ./helpers/accumulators { accumulate }
 import ./helpers/answers { warnings_of }
-import ./runs { Few, Sample, accumulate, width }
+import ./helpers/samples { Sample, SmallFew, wide_samples, width }
 
 // A logarithm near 2,000 is only good to about 1e-13, and the formulas add a few of them.
 const tolerance = 1e-11
 
 // Floats not far below this have lost some of their digits.
 const smallest_exact = 1e-307
-
-// The log weights lie around a few levels. A measurement is either of any size at all, or of one
-// that makes up for its item's weight, so that light items matter as much as heavy ones.
-pub fn wide_samples(seed: u32, size: Size) -> List<Sample> {
-  var rng = random.new(seed)
-  depths = List.filled_by(1 + rng.below(3), _ => 1400.0 * rng.float())
-  log_size = 1400.0 * rng.float() - 700.0
-  List.filled_by(size, i => {
-    depth = (if i == 0 { 0.0 } else { depths[rng.below(depths.size)] }) + rng.float()
-    log_sizes = [1409.0 * rng.float() - 700.0, min(log_size + depth, 709.0), log_size]
-    Sample {
-      log_weight: -depth,
-      measurements: List.filled_by(
-        width,
-        column => F64(rng.below(3) - 1) * log_sizes[column].exp(),
-      ),
-    }
-  })
-}
 
 // Returns the logarithm of the sum of the numbers that have these logarithms, each raised to a
 // power.
@@ -92,7 +74,7 @@ fn expect_textbook(estimate: Estimate, samples: [Sample]) {
   }
 }
 
-fn expect_both_textbook(samples: [Sample], seed: u32, few: Few) {
+fn expect_both_textbook(samples: [Sample], seed: u32, few: SmallFew) {
   report = accumulate(samples, seed, few).assess().ignoring_warnings()
   expect_textbook(report.estimate, samples)
 
@@ -104,7 +86,7 @@ fn expect_both_textbook(samples: [Sample], seed: u32, few: Few) {
 test "both estimates are the textbook ones, across the whole range of floats" (
   seed: u32,
   size: u8,
-  few: Few,
+  few: SmallFew,
 ) {
   expect_both_textbook(wide_samples(seed, 1 + Int(size)), seed, few)
 }
@@ -138,7 +120,7 @@ fn agreeing_samples(seed: u32, size: Size) -> List<Sample> {
 test "both errors are the textbook ones, however far below their means' last digits" (
   seed: u32,
   size: u8,
-  few: Few,
+  few: SmallFew,
 ) {
   expect_both_textbook(agreeing_samples(seed, 1 + Int(size)), seed, few)
 }
@@ -152,7 +134,7 @@ fn carried_share(logs: [F64], few: Int) -> F64 {
 test "a mean that a few items carry is flagged, across the whole range of floats" (
   seed: u32,
   size: u8,
-  few: Few,
+  few: SmallFew,
 ) {
   // These extra items even out the weights, so that only a mean can be dominated.
   samples = wide_samples(seed, 1 + Int(size))

@@ -1,9 +1,9 @@
 // Results that rest on just enough samples, or on not quite enough.
 
-import logweights { Accumulator }
 import random
+import ./helpers/accumulators { in_any_order, shuffled_and_merged }
 import ./helpers/answers { log_of, reads, texts_of }
-import ./runs { Few, Sample, accumulate, in_any_order, width }
+import ./helpers/samples { Sample, SmallFew, width }
 
 test "50 events among 1,000 equal weights are enough, in any order" {
   all = in_any_order([(50, 0.0, 1.0), (950, 0.0, 0.0)])
@@ -15,12 +15,6 @@ test "50 events among 1,000 equal weights are enough, in any order" {
 
 test "so are 50 that measure 0.1 among 500" {
   expect texts_of(in_any_order([(50, 0.0, 0.1), (450, 0.0, 0.0)])) == []
-}
-
-fn shuffled_and_merged(take samples: List<Sample>, seed: u32, few: Int) -> Accumulator {
-  var rng = random.new(seed)
-  rng.shuffle(edit samples)
-  accumulate(samples, seed, few)
 }
 
 // The hits' terms are all of one size, so each measurement rests on exactly as many samples as
@@ -43,14 +37,14 @@ fn hits_among_misses(hits: Int, seed: u32) -> List<Sample> {
 
 test "exactly enough events aren't flagged, however they're ordered and merged" (
   seed: u32,
-  few: Few,
+  few: SmallFew,
 ) {
   expect texts_of(shuffled_and_merged(hits_among_misses(5 * few, seed), seed, few)) == []
 }
 
 test "unequal weights that amount to exactly enough aren't flagged, however they're merged" (
   seed: u32,
-  few: Few,
+  few: SmallFew,
 ) {
   // 15 weights of 1 and 5 of 3 amount to 30² / 60 samples, which is enough with 3 held aside.
   light = Sample { log_weight: 0.0, measurements: [1.0, 0.1, -1e300] }
@@ -70,7 +64,7 @@ fn short_of(count: Int, part: F64) -> List<Sample> {
 
 test "one part in a billion short is enough for every verdict, and any more is flagged by all" (
   seed: u32,
-  few: Few,
+  few: SmallFew,
 ) {
   expect texts_of(shuffled_and_merged(short_of(5 * few, 0.99e-9), seed, few)) == []
   expect texts_of(shuffled_and_merged(short_of(5 * few, 1.01e-9), seed, few)).size

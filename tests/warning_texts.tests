@@ -1,8 +1,9 @@
 // How a warning prints its samples.
 
 import logweights { Accumulator, TooFewSamples, Warning }
+import ./helpers/accumulators { in_any_order }
 import ./helpers/answers { reads, texts_of }
-import ./runs { enough_for, in_any_order }
+import ./helpers/textbook { enough_for }
 
 // The samples that the warnings carry, in the same order as their texts.
 fn samples_of(accumulator: Accumulator) -> List<F64> {
