@@ -4,11 +4,19 @@ import logweights {
   Accumulator, Expectation, ExpectationVerdict, Mean, Report, SignedLog, TooFewSamples, Warning,
 }
 import ./accumulators { Pair }
+import ./samples { Sample, width }
 
 pub fn report_of(accumulator: Accumulator) -> Report { accumulator.assess().ignoring_warnings() }
 
 pub fn heaviest_of(accumulator: Accumulator) -> List<Pair> {
   report_of(accumulator).heaviest.map(item => (item.log_weight, item.measurements[0]))
+}
+
+pub fn held_in(report: Report) -> List<Sample> {
+  report.heaviest.map(item => Sample {
+    log_weight: item.log_weight,
+    measurements: item.measurements,
+  })
 }
 
 pub fn warnings_of(accumulator: Accumulator) -> List<Warning> {
@@ -34,6 +42,13 @@ pub fn texts_of(accumulator: Accumulator) -> List<Text> {
   }
 
   texts
+}
+
+// The weight's expectation, and then each measurement's.
+pub fn verdicts_of(accumulator: Accumulator) -> List<ExpectationVerdict> {
+  found = accumulator.expectations()
+  expect found.measurements.size == width
+  [found.weight] + found.measurements
 }
 
 pub fn balanced(verdict: ExpectationVerdict) -> Expectation {
