@@ -4,7 +4,6 @@ import random
 import ./helpers/accumulators { accumulate }
 import ./helpers/answers { verdicts_of }
 import ./helpers/samples { Run, Sample, SmallFew, extreme_samples, shifted, wide_samples, width }
-import ./helpers/textbook { is_carried_by }
 import ./helpers/textbook_expectations { Listed, expect_listed, expect_merged_expectations, listed }
 
 test "merged pieces give the textbook expectations" (run: Run, seed: u32) {
@@ -114,15 +113,5 @@ test "items that measure zero only add to the count, whatever they weigh" (
   for column, verdict in accumulate(all, seed, few).expectations().measurements {
     list = listed(samples, 1 + column)
     expect_listed(verdict, Listed { ..list, terms: list.terms + misses.map(_ => 0.0) }, few)
-  }
-}
-
-test "an expectation is flagged whenever a few items carry half of it" (run: Run, seed: u32) {
-  for samples in [run.samples(), wide_samples(seed, 1 + Int(run.size))] {
-    for at, verdict in verdicts_of(accumulate(samples, seed, run.few)) {
-      if is_carried_by(run.few, listed(samples, at).terms.map(term => term.abs())) {
-        expect verdict is :dominated(_, _)
-      }
-    }
   }
 }

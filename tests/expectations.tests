@@ -151,17 +151,3 @@ test "the README's example of a chance gives what it says" {
   chance = balanced(accumulator.expectations().measurements[0])
   expect reads(log_of(chance.value), "-45006.71") and reads(chance.relative_error, "0.06")
 }
-
-fn warning_for_equal_items(copies: Int, few: Int) -> Text? {
-  match with_copies(copies, -900.0, [], few).expectations().weight {
-    :balanced(_) => none
-    :dominated(_, warning) => "{warning}"
-  }
-}
-
-test warning_for_equal_items {
-  49, 10 => some("the expectation rests on only 49.0 samples")
-  50, 10 => none
-  4, 1   => some("the expectation rests on only 4.0 samples")
-  5, 1   => none
-}

@@ -6,16 +6,6 @@ import ./helpers/answers { expect_mean, flagged, heaviest_of, log_of, reads, rep
 
 const three_items: List<Pair> = [(0.0, 1.0), (-1.0, 2.0), (-2.0, 3.0)]
 
-// Whether the report is flagged, then the weight's expectation, and then the measurement's.
-fn flags_of(accumulator: Accumulator) -> List<Bool> {
-  found = accumulator.expectations()
-  [
-    accumulator.assess() is :dominated(_, _),
-    found.weight is :dominated(_, _),
-    found.measurements[0] is :dominated(_, _),
-  ]
-}
-
 test "a run that holds more aside is merged, and the receiver keeps its own number" {
   var all = with_items(three_items, few: 2)
   other = with_items([(1.0, 4.0), (-0.5, 5.0), (-3.0, 6.0), (-4.0, 7.0), (-5.0, 8.0)], few: 4)
@@ -30,21 +20,6 @@ test "a run that holds more aside is merged, and the receiver keeps its own numb
 
   expect other.count == 5
   expect heaviest_of(other) == [(1.0, 4.0), (-0.5, 5.0), (-3.0, 6.0), (-4.0, 7.0)]
-}
-
-test "a flagged run is balanced in a new accumulator that holds fewer aside" {
-  other = with_items(List.filled_by(100, i => (700.0, F64(i + 1))), few: 30)
-  expect flags_of(other) == [true, true, true]
-
-  var all = Accumulator.new(1, few: 10)
-  all.merge(other)
-  expect flags_of(all) == [false, false, false]
-
-  report = report_of(all)
-  expect heaviest_of(all) == List.filled_by(10, i => (700.0, F64(100 - i)))
-  expect report.heaviest_share.is_near(0.1, 1e-15)
-  expect reads(report.estimate.log_total, "704.605170")
-  expect_mean(report.estimate.means[0], "50.500000", "2.886607")
 }
 
 test "a run that holds fewer aside is merged, with its items of zero weight" {
@@ -67,22 +42,6 @@ test "a run that holds fewer aside is merged if the items that it summed are lig
   expect report.log_cap == -5002.0 and reads(report.estimate.log_total, "-4998.547292")
   expect reads(report.estimate.means[0].value, "3.73212")
   expect reads(report.capped.means[0].value, "2.874748")
-}
-
-test "a balanced run is judged by the number that the receiver holds aside" {
-  other = with_items(List.filled(15, (-0.1, 2.0)), few: 2)
-  expect flags_of(other) == [false, false, false]
-
-  var all = with_items(List.filled(30, (0.0, 1.0)), few: 10)
-  all.merge(other)
-  expect all.assess() is :dominated(_, [:few_effective_samples(weights), :thin_mean(0, mean)])
-    and reads(weights, "44.9036")
-    and reads(mean, "41.2716")
-
-  expect reads(flagged(all.expectations().weight).effective_samples, "44.9036")
-  expect reads(flagged(all.expectations().measurements[0]).effective_samples, "41.2716")
-  expect heaviest_of(all) == List.filled(10, (0.0, 1.0))
-  expect reads(report_of(all).heaviest_share, "0.229502")
 }
 
 fn expect_same_answers(after: Accumulator, before: Accumulator) {

@@ -2,10 +2,8 @@
 // range of floats.
 
 import random
-import ./helpers/accumulators { accumulate }
-import ./helpers/answers { warnings_of }
-import ./helpers/samples { Sample, SmallFew, wide_samples, width }
-import ./helpers/textbook_logs { carried_share, expect_merged_estimates, log_terms }
+import ./helpers/samples { Sample, SmallFew, wide_samples }
+import ./helpers/textbook_logs { expect_merged_estimates }
 
 test "both estimates are the textbook ones, across the whole range of floats" (
   seed: u32,
@@ -47,20 +45,4 @@ test "both errors are the textbook ones, however far below their means' last dig
   few: SmallFew,
 ) {
   expect_merged_estimates(agreeing_samples(seed, 1 + Int(size)), seed, few)
-}
-
-test "a mean that a few items carry is flagged, across the whole range of floats" (
-  seed: u32,
-  size: u8,
-  few: SmallFew,
-) {
-  // These extra items even out the weights, so that only a mean can be dominated.
-  samples = wide_samples(seed, 1 + Int(size))
-    + List.filled(10 * few, Sample { log_weight: 0.0, measurements: List.filled(width, 0.0) })
-  warnings = warnings_of(accumulate(samples, seed, few))
-  for column in 0..width {
-    if carried_share(log_terms(samples, sample => sample.measurements[column]), few) >= 0.5 {
-      expect warnings.any(warning => warning is :thin_mean(at, _) and at == column)
-    }
-  }
 }

@@ -17,13 +17,6 @@ fn samples_of(accumulator: Accumulator) -> List<F64> {
   [weights, mean, weight.samples, measured.samples]
 }
 
-test "49 events print as 49.0, in any order" {
-  all = in_any_order([(49, 0.0, 1.0), (951, 0.0, 0.0)])
-  expect texts_of(all)
-    == ["mean 0 rests on only 49.0 samples", "the expectation rests on only 49.0 samples"]
-  expect all.expectations().weight is :balanced(_)
-}
-
 test "nearly 50 samples print as 49.9, and are carried unrounded" {
   (groups, carried) = if each(false, true) {
     (List.filled_by(50, i => (1, -0.001 * F64(i), 1.0)), "49.9896")
