@@ -172,85 +172,3 @@ test "the count is exact up to the largest Int, and more items are refused" {
   expect_unchanged(accumulator, before)
   expect is_close(accumulator.assess().ignoring_warnings().estimate.log_total, 63.0 * F64(2).ln())
 }
-
-test "the heaviest items are reported in order, with their share of the weight" {
-  report = with_items([1.0, 4.0, 2.0, 3.0].map(weight => (weight.ln(), weight)), few: 2)
-    .assess()
-    .ignoring_warnings()
-  expect report.heaviest.map(item => item.measurements[0]) == [4.0, 3.0]
-  expect is_close(report.heaviest_share, 0.7)
-}
-
-test "of items that weigh the same, those with the larger measurements are held" {
-  var accumulator = with_items([(0.0, 2.0), (0.0, 5.0), (0.0, 1.0)], few: 2)
-  accumulator.merge(with_items([(0.0, 3.0), (-1.0, 9.0)], few: 2))
-  expect accumulator.assess().ignoring_warnings().heaviest.map(item => item.measurements[0])
-    == [5.0, 3.0]
-}
-
-test "a later measurement breaks a tie only if the earlier ones are equal" {
-  rows = [[1.0, 2.0, 3.0], [1.0, 2.0, 4.0], [1.0, 1.0, 9.0], [0.0, 9.0, 9.0]]
-  first = each(0..4)
-  var accumulator = Accumulator.new(3, few: 1)
-  for i in 0..4 { accumulator.add(0.0, rows[(first + i) % 4]) }
-  expect accumulator.assess().ignoring_warnings().heaviest[0].measurements == [1.0, 2.0, 4.0]
-}
-
-test "capping brings back the items that a giant had drowned out" {
-  report =
-    with_items([(0.0, 1.0), (1e300, 90.0), (F64(2).ln(), 2.0)], few: 1).assess().ignoring_warnings()
-  expect report.estimate.means[0].value == 90.0
-
-  expect report.log_cap == F64(2).ln()
-  expect is_close(report.capped.log_total, F64(1 + 2 + 2).ln())
-  expect is_close(report.capped.means[0].value, (1.0 + 2.0 * 90.0 + 2.0 * 2.0) / 5.0)
-}
-
-test "if every item is held, the capped mean is the unweighted one" {
-  report = with_items([(-7.0, 1.0), (900.0, 5.0)]).assess().ignoring_warnings()
-  expect report.log_cap == -7.0 and report.capped.means[0].value == 3.0
-}
-
-const long_run = 200_000
-
-// Late in this run, one more item moves the mean by less than the gap between floats.
-fn drifting(i: Int) -> F64 {
-  if i < long_run / 2 { 1e12 } else { 1e12 + 1.0 }
-}
-
-fn expect_drifted(estimate: Estimate) {
-  expect estimate.effective_samples == F64(long_run)
-  expect estimate.means[0].value.is_near(1e12 + 0.5, 0.01)
-  expect estimate.means[0].error.is_near(0.5 / F64(long_run).sqrt(), 1e-5)
-}
-
-test "a mean keeps moving late in a long run" {
-  var accumulator = Accumulator.new(1)
-  for i in 0..long_run { accumulator.add(0.0, [drifting(i)]) }
-  expect_drifted(accumulator.assess().ignoring_warnings().estimate)
-}
-
-// One of the two items is held, and the other is in the sums.
-fn drifting_pair(start: Int) -> Accumulator {
-  with_items([(0.0, drifting(start)), (0.0, drifting(start + 1))], few: 1)
-}
-
-test "a mean keeps moving late in a long run of merges, whichever side is merged into" {
-  is_into_newest = each(false, true)
-  var all = Accumulator.new(1, few: 1)
-  for start in 0..long_run by 2 {
-    var other = drifting_pair(start)
-    if is_into_newest { swap(edit all, edit other) }
-    all.merge(other)
-  }
-
-  expect_drifted(all.assess().ignoring_warnings().estimate)
-}
-
-test "a mean keeps moving when a long run's items are all held" {
-  var accumulator = Accumulator.new(1, few: long_run)
-  for i in reverse 0..long_run { accumulator.add(0.0, [drifting(i)]) }
-  report = accumulator.assess().ignoring_warnings()
-  expect_drifted(report.estimate)
-  expect_drifted(report.capped)
-}

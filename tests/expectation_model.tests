@@ -28,20 +28,6 @@ test "expectations are the textbook ones on the largest and smallest floats" (se
   }
 }
 
-// Doubling reaches sizes that adding never could.
-test "a run that's merged with itself keeps its expectations, at any size" (run: Run, seed: u32) {
-  lists = List.filled_by(1 + width, at => listed(run.samples(), at))
-  var accumulator = accumulate(run.samples(), seed, run.few), copies = 1.0
-  for doublings in 1..=54 {
-    accumulator.merge(copy accumulator)
-    copies *= 2.0
-    if doublings % 9 != 0 { continue }
-    for at, verdict in verdicts_of(accumulator) {
-      expect_listed(verdict, lists[at], run.few, copies)
-    }
-  }
-}
-
 // The textbook's own rounding would hide these errors, so they're worked out from whole steps.
 test "terms that differ only in their last bits give their error, however they're merged" (
   seed: u32,

@@ -1,8 +1,16 @@
 // Merges between accumulators that hold different numbers aside.
 
 import logweights { Accumulator }
+import random
 import ./helpers/accumulators { Pair, with_items, zero_weight }
-import ./helpers/answers { expect_mean, flagged, heaviest_of, log_of, reads, report_of }
+import ./helpers/answers { expect_mean, flagged, heaviest_of, held_in, log_of, reads, report_of }
+import ./helpers/samples { Run, Sample, tied_samples, width }
+import ./helpers/textbook {
+  capped_at, enough_for, expect_same, plain_estimate, ranked, share_of_first,
+}
+import ./helpers/textbook_expectations { expect_textbook_expectations }
+
+// ---- Merges whose answers are known
 
 const three_items: List<Pair> = [(0.0, 1.0), (-1.0, 2.0), (-2.0, 3.0)]
 
@@ -114,18 +122,80 @@ test "the order of merges can decide a refusal, but not for the smallest number 
   expect smallest.count == 3 and heaviest_of(smallest) == [(1.0, 3.0)]
 }
 
-test "a finite stand-in for a weight of zero can become the cap" {
-  is_stand_in = each(false, true)
-  miss = (if is_stand_in { -1e300 } else { zero_weight }, 0.0)
-  all = with_items(List.filled_by(5, i => (-F64(i), 1.0)) + List.filled(995, miss), few: 10)
+// ---- Generated merges, against the textbook formulas
 
-  :dominated(report, _) = all.assess() else panic("five items are too few")
-  expect report.estimate.means[0].value == 1.0 and reads(report.estimate.log_total, "0.451914")
-  if is_stand_in {
-    expect report.log_cap == -1e300 and report.capped.log_total == -1e300
-    expect reads(report.capped.means[0].value, "0.005000")
-  } else {
-    expect report.log_cap == -4.0 and reads(report.capped.log_total, "-2.390562")
-    expect report.capped.means[0].value == 1.0
+// An accumulator, with the number that it was set up to hold and a list of all that it was given.
+data Piece { accumulator: Accumulator, few: Int, samples: List<Sample> = [] }
+
+fn Piece.new(few: Int) -> Piece { Piece { accumulator: Accumulator.new(width, few), few } }
+
+fn Piece.held(self) -> List<Sample> { ranked(@samples).first_items(@few) }
+
+// The merge has to be accepted exactly when the two pieces hold the heaviest items between them.
+fn Piece.merge(edit self, other: Piece) -> Bool {
+  heaviest = ranked(@samples + other.samples).first_items(@few)
+  if ranked(@held() + other.held()).first_items(@few) != heaviest {
+    expect other.few < @few
+    expect @accumulator.merge(other.accumulator) fails :wrong_few(_)
+    return false
   }
+
+  @accumulator.merge(other.accumulator)
+  @samples += other.samples
+  true
+}
+
+fn Piece.expect_textbook(self) {
+  expect @accumulator.count == @samples.size
+  if @samples.is_empty() { return }
+  expect_textbook_expectations(@accumulator, @samples, @few)
+
+  samples = ranked(@samples)
+  if samples.is_empty() { return }
+  verdict = @accumulator.assess()
+  report = verdict.ignoring_warnings()
+  expect held_in(report) == @held()
+  expect report.heaviest_share.is_near(share_of_first(@few, samples), 1e-13)
+  expect report.log_cap == samples[min(@few, samples.size - 1)].log_weight
+  expect_same(report.estimate, plain_estimate(samples))
+  expect_same(report.capped, plain_estimate(capped_at(report.log_cap, samples)))
+
+  means = report.estimate.means + report.capped.means
+  expect (verdict is :balanced(_))
+    == (report.heaviest_share < 0.5
+      and report.estimate.effective_samples >= enough_for(@few)
+      and means.all(mean => mean.effective_samples >= enough_for(@few)))
+}
+
+// Deals the samples out to pieces that hold different numbers aside, and merges those at random.
+// At the end, all that's left goes into the piece that holds the fewest.
+fn expect_mixed_merges(samples: [Sample], seed: u32) {
+  var rng = random.new(seed)
+  var pieces = List.filled_by(2 + rng.below(4), _ => Piece.new(1 + rng.below(12)))
+  for sample in samples {
+    edit piece = pieces[rng.below(pieces.size)]
+    piece.accumulator.add(sample.log_weight, sample.measurements)
+    piece.samples.push(sample)
+    if rng.chance(0.1) {
+      from = rng.below(pieces.size)
+      other = replace(edit pieces[from], Piece.new(1 + rng.below(12)))
+      into = rng.below(pieces.size)
+      if not pieces[into].merge(other) { pieces[from] = other }
+      pieces[into].expect_textbook()
+    }
+  }
+
+  pieces.sort_by(piece => piece.few)
+  var all = pieces.remove(0)
+  for piece in pieces { expect all.merge(piece) }
+  expect all.accumulator.count == samples.size
+  all.expect_textbook()
+}
+
+test "pieces that hold different numbers aside give the textbook answers" (run: Run, seed: u32) {
+  expect_mixed_merges(run.samples(), seed)
+}
+
+test "pieces that hold different numbers aside break ties exactly" (seed: u32, size: u8) {
+  expect_mixed_merges(tied_samples(seed, 1 + Int(size)), seed +% 1)
 }
