@@ -1,18 +1,9 @@
+// The README's examples, and the calls that are refused. The other tests are in tests/, with a file
+// for each subject.
+
+import random
 import ./tests/helpers/accumulators { with_items, with_weights, zero_weight }
-import ./tests/helpers/answers { is_close }
-
-// This is tried with all of the items held aside, and with only one.
-fn mean_of(pairs: [(F64, F64)]) -> Mean {
-  with_items(pairs, each(10, 1)).assess().ignoring_warnings().estimate.means[0]
-}
-
-fn expect_unchanged(after: Accumulator, before: Accumulator) {
-  expect after.width == before.width and after.count == before.count
-  expect after.held == before.held and after.runner_up == before.runner_up
-  expect after.rest.total().weights == before.rest.total().weights
-  expect after.rest.total().columns == before.rest.total().columns
-  expect after.expectations() == before.expectations()
-}
+import ./tests/helpers/answers { balanced, is_close, log_of, reads }
 
 test "the README's example gives what it says, with ten items held" {
   var accumulator = Accumulator.new(width: 1)
@@ -28,32 +19,28 @@ test "the README's example gives what it says, with ten items held" {
   expect report.heaviest.size == 10
 }
 
-test "weights of 1, 3 and 4 total 8, at any scale" {
-  shift = each(0.0, 5000.0, -5000.0)
-  estimate = with_weights([1.0, 3.0, 4.0].map(weight => weight.ln() + shift))
-    .assess()
-    .ignoring_warnings().estimate
-  expect estimate.log_total.is_near(F64(8).ln() + shift, 1e-11)
-  expect estimate.effective_samples.is_near(64.0 / 26.0, 1e-11)
-}
+test "the README's example of a chance gives what it says" {
+  var rng = random.new(1), accumulator = Accumulator.new(width: 1)
+  for _ in 0..100_000 {
+    x = 300.0 + rng.normal()
+    accumulator.add(300.0 * (150.0 - x), [if x > 300.0 { 1.0 } else { 0.0 }])
+  }
 
-test "the largest and smallest log weights can be mixed" {
-  estimate = with_weights([F64.min_value(), F64.max_value(), 0.0, F64.max_value()])
-    .assess()
-    .ignoring_warnings().estimate
-  expect estimate.log_total == F64.max_value() and estimate.effective_samples == 2.0
-}
-
-test "an item of zero weight is counted, and adds nothing" {
-  accumulator = with_weights([zero_weight, 2.0, zero_weight])
-  expect accumulator.count == 3
-  expect accumulator.assess().ignoring_warnings().estimate
-    == with_weights([2.0]).assess().ignoring_warnings().estimate
+  chance = balanced(accumulator.expectations().measurements[0])
+  expect reads(log_of(chance.value), "-45006.71") and reads(chance.relative_error, "0.06")
 }
 
 test "there's no estimate without any weight" {
   expect with_weights([]).assess() fails :no_weight
   expect with_weights([zero_weight]).assess() fails :no_weight
+}
+
+fn expect_unchanged(after: Accumulator, before: Accumulator) {
+  expect after.width == before.width and after.count == before.count
+  expect after.held == before.held and after.runner_up == before.runner_up
+  expect after.rest.total().weights == before.rest.total().weights
+  expect after.rest.total().columns == before.rest.total().columns
+  expect after.expectations() == before.expectations()
 }
 
 test "a bad item is refused, and changes nothing" {
@@ -91,51 +78,6 @@ test message_for {
   :too_many_items     => "the number of items doesn't fit in an Int"
   :no_weight          => "no item has a weight above zero"
   :no_items           => "no item has been added"
-}
-
-test "a mean and its error match a calculation by hand, at any scale" {
-  unit = each(1.0, 1e300, 1e-300)
-  mean = mean_of([(0.0, 2.0 * unit), (F64(3).ln(), 6.0 * unit), (F64(4).ln(), -1.0 * unit)])
-  expect is_close(mean.value, 2.0 * unit)
-  expect is_close(mean.error, F64(0 + 9 * 16 + 16 * 9).sqrt() / 8.0 * unit)
-}
-
-test "the largest and smallest measurements can be mixed" {
-  mean = mean_of([(0.0, F64.max_value()), (0.0, F64.min_value())])
-  expect mean.value == 0.0 and is_close(mean.error, F64.max_value() / F64(2).sqrt())
-}
-
-test "a measurement that never varies is its own mean, with no error" {
-  value = each(0.1, F64.max_value())
-  mean = mean_of([(0.3, value), (7.0, value), (-2.0, value)])
-  expect mean.value == value and mean.error == 0.0
-}
-
-test "a large offset doesn't swamp the error" {
-  expect is_close(mean_of([(0.0, 1e12 - 1.0), (0.0, 1e12 + 1.0)]).error, F64(0.5).sqrt())
-}
-
-test "a huge measurement of no weight doesn't wipe out a later one" {
-  expect mean_of([(-5000.0, 1e20), (0.0, 1.0)]).value == 1.0
-}
-
-test "a rare event keeps its error, though its squared weight is too small for a float" {
-  mean = mean_of([(0.0, 0.0), (-600.0, 1.0)])
-  expect is_close(mean.value, F64(-600).exp())
-  expect is_close(mean.error, F64(-600).exp() * F64(2).sqrt())
-}
-
-test "a weight that's too small for a float still counts if its measurement is large" {
-  mean = mean_of([(0.0, 0.0), (-1000.0, F64(700).exp())])
-  expect is_close(mean.value, F64(-300).exp())
-  expect is_close(mean.error, F64(-300).exp() * F64(2).sqrt())
-}
-
-test "a weight fades all the way to nothing, even against the largest measurement" {
-  expect is_close(mean_of([(0.0, 0.0), (-1410.0, F64(709).exp())]).value, F64(-701).exp())
-
-  mean = mean_of([(0.0, 0.0), (each(-1500.0, -1e300), F64.max_value())])
-  expect mean.value == 0.0 and mean.error == 0.0
 }
 
 test "a merge that's refused changes nothing" {

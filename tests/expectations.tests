@@ -1,14 +1,11 @@
-// Expectations whose answers are known.
+// The expectations and their errors, and how they count items of zero weight or that measure zero.
 
 import logweights { Accumulator, Expectation }
 import random
-import ./helpers/accumulators { add_copies, with_copies, zero_weight }
-import ./helpers/answers { balanced, flagged, log_of, reads }
-
-fn expect_spread(found: Expectation, relative_error: Str, samples: F64) {
-  expect reads(found.relative_error, relative_error)
-  expect found.effective_samples.is_near(samples, 1e-9)
-}
+import ./helpers/accumulators { accumulate, add_copies, with_copies, zero_weight }
+import ./helpers/answers { balanced, expect_spread, flagged, log_of, reads }
+import ./helpers/samples { Run, Sample, SmallFew, wide_samples, width }
+import ./helpers/textbook_expectations { Listed, expect_listed, expect_merged_expectations, listed }
 
 // This gives the weight's expectation and the measurement's.
 fn three_groups(log_weight: F64) -> (Expectation, Expectation) {
@@ -67,43 +64,23 @@ test "items that measure zero don't drown an expectation, as they do a mean" {
   expect report.estimate.means.map(mean => (mean.value, mean.error)) == [(0.0, 0.0), (0.0, 0.0)]
 }
 
-test "terms that cancel aren't flagged until one item carries what's left" {
-  var all = with_copies(5000, 700.0, [1.0])
-  add_copies(edit all, 5000, 700.0, [-1.0])
-  cancelled = balanced(all.expectations().measurements[0])
-  expect cancelled.value is :zero or (cancelled.value.log_size() is some(log) and log < 670.0)
-  expect reads(log_of(cancelled.error), "695.394830") and cancelled.effective_samples == 10_000.0
+test "items that measure zero only add to the count, whatever they weigh" (
+  seed: u32,
+  size: u8,
+  few: SmallFew,
+) {
+  samples = wide_samples(seed, 1 + Int(size))
+  misses = [F64.max_value(), 1e6, 0.0, F64.min_value(), -F64.infinity()].map(log_weight => Sample {
+    log_weight,
+    measurements: List.filled(width, 0.0),
+  })
 
-  all.add(700.0, [1000.0])
-  carried = flagged(all.expectations().measurements[0])
-  expect reads(log_of(carried.value), "697.697315") and reads(carried.relative_error, "1.004938")
-  expect reads(carried.effective_samples, "1.0201")
-  expect balanced(all.expectations().weight).value == :positive(700.0)
-}
+  var all = samples + misses, rng = random.new(seed)
+  rng.shuffle(edit all)
 
-test "terms that are nearly equal give their small error" {
-  var all = with_copies(5000, -5000.0, [1_000_000_001.0])
-  add_copies(edit all, 5000, -5000.0, [999_999_999.0])
-  measured = balanced(all.expectations().measurements[0])
-  expect reads(log_of(measured.value), "-4979.276734")
-  expect measured.relative_error is some(ratio) and ratio.is_near(1e-11, 1e-23)
-
-  weight = balanced(all.expectations().weight)
-  expect weight.value == :positive(-5000.0) and weight.error == :zero
-}
-
-test "the largest and smallest floats can be mixed" {
-  most = F64.max_value()
-  var all = with_copies(100, most, [most, 0.0])
-  add_copies(edit all, 100, -most, [0.0, 5e-324])
-  found = all.expectations()
-  for (verdict, log) in [
-    (found.weight, most),
-    (found.measurements[0], most),
-    (found.measurements[1], -most),
-  ] {
-    expect balanced(verdict).value == :positive(log)
-    expect_spread(balanced(verdict), "0.07071068", 100.0)
+  for column, verdict in accumulate(all, seed, few).expectations().measurements {
+    list = listed(samples, 1 + column)
+    expect_listed(verdict, Listed { ..list, terms: list.terms + misses.map(_ => 0.0) }, few)
   }
 }
 
@@ -141,13 +118,6 @@ test "one run gives the chances of two rare events, though the misses outweigh t
   }
 }
 
-test "the README's example of a chance gives what it says" {
-  var rng = random.new(1), accumulator = Accumulator.new(width: 1)
-  for _ in 0..100_000 {
-    x = 300.0 + rng.normal()
-    accumulator.add(300.0 * (150.0 - x), [if x > 300.0 { 1.0 } else { 0.0 }])
-  }
-
-  chance = balanced(accumulator.expectations().measurements[0])
-  expect reads(log_of(chance.value), "-45006.71") and reads(chance.relative_error, "0.06")
+test "merged pieces give the textbook expectations" (run: Run, seed: u32) {
+  expect_merged_expectations(run.samples(), seed, run.few)
 }

@@ -8,7 +8,8 @@ import ./helpers/accumulators {
   accumulate, add_copies, in_any_order, shuffled_and_merged, with_copies, with_items, zero_weight,
 }
 import ./helpers/answers {
-  expect_mean, flagged, heaviest_of, log_of, reads, report_of, texts_of, verdicts_of, warnings_of,
+  balanced, expect_mean, flagged, heaviest_of, log_of, reads, report_of, texts_of, verdicts_of,
+  warnings_of,
 }
 import ./helpers/samples { Run, Sample, SmallFew, wide_samples, width }
 import ./helpers/textbook { is_carried_by, relative_weights }
@@ -140,6 +141,20 @@ test "a mean that one item carries is flagged, though the others are large and c
   expect accumulator.assess().ignoring_warnings().estimate.means[0].value.is_near(1.0 / 11.0, 1e-12)
   expect warnings_of(accumulator).map(warning => "{warning}")
     == ["mean 0 rests on only 1.0 samples"]
+}
+
+test "terms that cancel aren't flagged until one item carries what's left" {
+  var all = with_copies(5000, 700.0, [1.0])
+  add_copies(edit all, 5000, 700.0, [-1.0])
+  cancelled = balanced(all.expectations().measurements[0])
+  expect cancelled.value is :zero or (cancelled.value.log_size() is some(log) and log < 670.0)
+  expect reads(log_of(cancelled.error), "695.394830") and cancelled.effective_samples == 10_000.0
+
+  all.add(700.0, [1000.0])
+  carried = flagged(all.expectations().measurements[0])
+  expect reads(log_of(carried.value), "697.697315") and reads(carried.relative_error, "1.004938")
+  expect reads(carried.effective_samples, "1.0201")
+  expect balanced(all.expectations().weight).value == :positive(700.0)
 }
 
 test "ten items that are all of a mean aren't flagged if the others make most of its noise" {

@@ -3,10 +3,15 @@
 import logweights {
   Accumulator, Expectation, ExpectationVerdict, Mean, Report, SignedLog, TooFewSamples, Warning,
 }
-import ./accumulators { Pair }
+import ./accumulators { Pair, with_items }
 import ./samples { Sample, width }
 
 pub fn report_of(accumulator: Accumulator) -> Report { accumulator.assess().ignoring_warnings() }
+
+// The mean of these items. The test that calls this is run with ten held aside, and with only one.
+pub fn mean_of(pairs: [Pair]) -> Mean {
+  with_items(pairs, each(10, 1)).assess().ignoring_warnings().estimate.means[0]
+}
 
 pub fn heaviest_of(accumulator: Accumulator) -> List<Pair> {
   report_of(accumulator).heaviest.map(item => (item.log_weight, item.measurements[0]))
@@ -79,4 +84,9 @@ pub fn is_close(actual: F64, expected: F64) -> Bool {
 
 pub fn expect_mean(mean: Mean, value: Str, error: Str) {
   expect reads(mean.value, value) and reads(mean.error, error)
+}
+
+pub fn expect_spread(found: Expectation, relative_error: Str, samples: F64) {
+  expect reads(found.relative_error, relative_error)
+  expect found.effective_samples.is_near(samples, 1e-9)
 }

@@ -36,7 +36,7 @@ pub fn carried_share(logs: [F64], few: Int) -> F64 {
 }
 
 // The weighted mean of a number that each item has.
-fn mean_of(samples: [Sample], number: fn(Sample) -> F64) -> F64 {
+fn weighted_mean(samples: [Sample], number: fn(Sample) -> F64) -> F64 {
   log_sum(log_terms(samples, sample => max(number(sample), 0.0))).exp()
     - log_sum(log_terms(samples, sample => min(number(sample), 0.0))).exp()
 }
@@ -46,7 +46,7 @@ fn mean_of(samples: [Sample], number: fn(Sample) -> F64) -> F64 {
 fn error_of(samples: [Sample], column: Int) -> F64 {
   heaviest = samples.max_by(sample => sample.log_weight) else panic("a run has an item")
   origin = 0.5 * heaviest.measurements[column]
-  mean = mean_of(samples, sample => 0.5 * sample.measurements[column] - origin)
+  mean = weighted_mean(samples, sample => 0.5 * sample.measurements[column] - origin)
   residuals = log_terms(samples, sample => (0.5 * sample.measurements[column] - origin) - mean)
   2.0 * (0.5 * log_sum(residuals, 2.0)).exp()
 }
@@ -58,7 +58,7 @@ fn expect_estimate(estimate: Estimate, samples: [Sample]) {
 
   for column in 0..width {
     terms = log_terms(samples, sample => sample.measurements[column])
-    value = mean_of(samples, sample => sample.measurements[column])
+    value = weighted_mean(samples, sample => sample.measurements[column])
 
     // Terms can cancel, so a mean's rounding is measured against their size.
     mean = estimate.means[column]
