@@ -5,7 +5,7 @@ import random
 import ./tests/helpers/accumulators { with_items, with_weights, zero_weight }
 import ./tests/helpers/answers { balanced, is_close, log_of, reads }
 
-test "the README's example gives what it says, with ten items held" {
+test "the README's example of a mean gives what it says, with ten items held" {
   var accumulator = Accumulator.new(width: 1)
   for i in 0..1000 {
     x = F64(i) / 1000.0

@@ -28,14 +28,14 @@ fn three_groups(log_weight: F64) -> (Expectation, Expectation) {
   (weight, measured)
 }
 
-test "items of zero weight count with a term of zero, in any order of adds or merges" {
+test "items of zero weight count in an expectation as zeros, in any order of adds or merges" {
   (weight, measured) = three_groups(-5000.0)
   expect reads(log_of(weight.value), "-5001.609438") and reads(log_of(weight.error), "-5004.370168")
   expect reads(log_of(measured.value), "-5000.916291")
   expect reads(log_of(measured.error), "-5003.541054")
 }
 
-test "logarithms that have lost their decimals leave the rest as it was" {
+test "an expectation keeps its relative error and samples when its logarithms lose their decimals" {
   (weight, measured) = three_groups(1e15)
   for number in [weight.value, weight.error, measured.value, measured.error] {
     expect log_of(number).is_near(1e15, 8.0)
@@ -64,7 +64,7 @@ test "items that measure zero don't drown an expectation, as they do a mean" {
   expect report.estimate.means.map(mean => (mean.value, mean.error)) == [(0.0, 0.0), (0.0, 0.0)]
 }
 
-test "items that measure zero only add to the count, whatever they weigh" (
+test "items that measure zero only add to an expectation's count, whatever they weigh" (
   seed: u32,
   size: u8,
   few: SmallFew,
@@ -84,7 +84,7 @@ test "items that measure zero only add to the count, whatever they weigh" (
   }
 }
 
-test "no items are refused, but items of no weight give a flagged zero" {
+test "an empty accumulator has no expectations, and items of no weight give a flagged zero" {
   var all = Accumulator.new(1)
   expect all.expectations() fails :no_items
 

@@ -62,7 +62,7 @@ test "under five times `few` items are always flagged, whatever they are" (
   if accumulator.count > 0 { expect accumulator.assess() is :dominated(_, _) }
 }
 
-test "items of zero weight don't make up the numbers" {
+test "items of zero weight don't count toward enough samples" {
   var accumulator = Accumulator.new(0)
   add_copies(edit accumulator, 1000, zero_weight, [])
   add_copies(edit accumulator, 3, 0.0, [])
@@ -143,7 +143,7 @@ test "a mean that one item carries is flagged, though the others are large and c
     == ["mean 0 rests on only 1.0 samples"]
 }
 
-test "terms that cancel aren't flagged until one item carries what's left" {
+test "an expectation whose terms cancel isn't flagged until one item carries what's left" {
   var all = with_copies(5000, 700.0, [1.0])
   add_copies(edit all, 5000, 700.0, [-1.0])
   cancelled = balanced(all.expectations().measurements[0])
@@ -290,7 +290,7 @@ test "a mean is flagged once a few items take it over, whatever the others' sign
     .any(warning => warning is :thin_mean(at, _) and at == column)
 }
 
-test "an expectation is flagged once a few items take it over, and the others' aren't" (
+test "an expectation is flagged once a few items take it over, and the other measurements' aren't" (
   seed: u32,
   few: SmallFew,
 ) {
@@ -385,7 +385,7 @@ test "one part in a billion short is enough for every verdict, and any more is f
 
 // ---- After a merge
 
-test "a balanced run is flagged once a giant is merged into it" {
+test "a balanced run is flagged once a very heavy item is merged into it" {
   var light = Accumulator.new(0, few: 1), heavy = Accumulator.new(0, few: 1)
   add_copies(edit light, 1000, 0.0, [])
   expect warnings_of(light).is_empty()

@@ -66,7 +66,7 @@ test "nothing overflows, and each mean lies among its measurements" (seed: u32, 
   }
 }
 
-test "both estimates are the textbook ones, across the whole range of floats" (
+test "plain and capped estimates are the textbook ones, across the whole range of floats" (
   seed: u32,
   size: u8,
   few: SmallFew,
@@ -74,14 +74,14 @@ test "both estimates are the textbook ones, across the whole range of floats" (
   expect_merged_estimates(wide_samples(seed, 1 + Int(size)), seed, few)
 }
 
-test "terms can be too small to compare, though their sum isn't" {
+test "a mean is right even if its terms are too small for a float to compare" {
   seed: u32 = 1799195453
   expect_merged_estimates(wide_samples(seed, 137), seed, few: 1)
 }
 
 // ---- Expectations
 
-test "the largest and smallest floats can be mixed" {
+test "an expectation can mix the largest and smallest floats" {
   most = F64.max_value()
   var all = with_copies(100, most, [most, 0.0])
   add_copies(edit all, 100, -most, [0.0, 5e-324])

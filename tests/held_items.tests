@@ -52,7 +52,7 @@ test "ties are broken by each measurement in turn, however the items are merged"
 
 // ---- The cap
 
-test "capping brings back the items that a giant had drowned out" {
+test "capping brings back the items that a very heavy one had drowned out" {
   report =
     with_items([(0.0, 1.0), (1e300, 90.0), (F64(2).ln(), 2.0)], few: 1).assess().ignoring_warnings()
   expect report.estimate.means[0].value == 90.0

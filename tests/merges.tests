@@ -93,7 +93,7 @@ test "a summed item that ties with the last place is refused only if it wins the
     == [(5.0, 0.0), (0.0, 1.0), (-1.0, 2.0)]
 }
 
-test "what a merge has summed can't come back in a third accumulator" {
+test "an item that one merge has summed can't be held aside after a later merge" {
   var middle = Accumulator.new(1, few: 1)
   middle.merge(with_items(three_items, few: each(1, 3)))
 

@@ -26,7 +26,7 @@ test "a shift that rounds changes the means only by rounding" (run: Run, seed: u
   }
 }
 
-test "a shift moves the logarithms, and changes no bit of the rest" (
+test "a shift moves an expectation's logarithms, and changes no bit of the rest of it" (
   run: Run,
   seed: u32,
   steps: i32,

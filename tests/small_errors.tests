@@ -11,7 +11,7 @@ import ./helpers/textbook_logs { expect_merged_estimates }
 
 // ---- Means
 
-test "a large offset doesn't swamp the error" {
+test "a large offset in the measurements doesn't swamp their mean's error" {
   expect is_close(mean_of([(0.0, 1e12 - 1.0), (0.0, 1e12 + 1.0)]).error, F64(0.5).sqrt())
 }
 
@@ -28,7 +28,7 @@ fn expect_balanced_mean(accumulator: Accumulator, value: F64, error: F64) {
   }
 }
 
-test "an event that's all but certain has its error" {
+test "an event that's all but certain keeps six digits of its error" {
   (log_weight, error) = each((-38.0, 3.14070e-15), (-50.0, 1.92971e-20), (-300.0, 5.15077e-129))
   expect_balanced_mean(in_any_order([(100, 0.0, 1.0), (100_000, log_weight, 0.0)]), 1.0, error)
 }
@@ -44,7 +44,7 @@ test "an error keeps six digits among the smallest floats, for an event or its o
   }
 }
 
-test "the opposite event has the same error" {
+test "an event that's all but impossible has the same error as its all but certain opposite" {
   all = in_any_order([(100, 0.0, 0.0), (100_000, -50.0, 1.0)])
   expect_balanced_mean(all, 1.92875e-19, 1.92971e-20)
 }
@@ -98,7 +98,7 @@ fn agreeing_samples(seed: u32, size: Size) -> List<Sample> {
   })
 }
 
-test "both errors are the textbook ones, however far below their means' last digits" (
+test "plain and capped errors are the textbook ones, however far below their means' last digits" (
   seed: u32,
   size: u8,
   few: SmallFew,
