@@ -4,7 +4,7 @@
 // items are summed in batches, those in batches of batches, and so on. Rounding errors then grow
 // with the logarithm of the number of items.
 
-import ./heaviest { Finite, Item }
+import ./basics { Finite, Item }
 
 const batch_size = 128
 

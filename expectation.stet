@@ -1,7 +1,7 @@
 // The mean of the terms over all of the items, which for a rare event is its chance.
 
+import ./basics { Few, Finite, Item }
 import ./cascade { Summary }
-import ./heaviest { Few, Finite, Item }
 import ./terms { SignedLog, Terms }
 import ./verdict { is_enough, is_too_few, rounded_down }
 

@@ -1,11 +1,6 @@
 // The heaviest few of the items that have been offered.
 
-// The package promises never to overflow, so this is tested on each number that it reports.
-pub type Finite = F64 where it.is_finite()
-
-pub type Few = Int where it >= 1
-
-pub data Item { log_weight: Finite, measurements: List<F64> }
+import ./basics { Few, Finite, Item, is_finite }
 
 pub type Heaviest { pub readonly few: Few, pub readonly items: List<Item> }
   claim @items.size <= @few and is_heaviest_first(@items)
@@ -93,10 +88,6 @@ pub spec fn reaching(items: [Item], floor: F64) -> Int {
 pub spec fn are_heaviest(held: [Item], few: Int, all: [Item]) -> Bool {
   (every item: Item { held.count_of(item) <= all.count_of(item) })
     and every floor: F64 { reaching(held, floor) == min(few, reaching(all, floor)) }
-}
-
-pub spec fn is_finite(item: Item) -> Bool {
-  every x in item.measurements { x.is_finite() }
 }
 
 // Whether `a` is heavier than `b`, or weighs the same and doesn't lose the tie.

@@ -3,19 +3,20 @@
 
 pub module
 
+import ./basics { is_finite }
 import ./cascade { Cascade }
 import ./expectation { TermSums }
 import ./heaviest {
-  Heaviest, are_heaviest, beats, is_finite, is_heaviest_first, is_ranked, is_runner_up, win_ties,
+  Heaviest, are_heaviest, beats, is_heaviest_first, is_ranked, is_runner_up, win_ties,
 }
 import ./report
 import ./sums { Sums }
 import ./terms
 import ./verdict
 
-pub type Few = heaviest.Few
-pub type Finite = heaviest.Finite
-pub type Item = heaviest.Item
+pub type Few = basics.Few
+pub type Finite = basics.Finite
+pub type Item = basics.Item
 pub type Verdict = verdict.Verdict
 pub type Warning = verdict.Warning
 pub type Report = report.Report

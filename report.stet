@@ -1,7 +1,7 @@
 // What an accumulator says about its items.
 
+import ./basics { Finite, Item }
 import ./cascade { Cascade }
-import ./heaviest { Finite, Item }
 import ./sums { Sums }
 import ./weights
 

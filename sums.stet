@@ -1,7 +1,7 @@
 // All that's remembered of a group of items: their weights, and the moments of each measurement.
 
+import ./basics { Finite, Item }
 import ./cascade { Summary }
-import ./heaviest { Finite, Item }
 import ./moments { Moments }
 import ./weights { Weights }
 

@@ -4,7 +4,7 @@
 // The sums are relative to the largest term, and not to the largest weight, so an item that
 // measures zero can't drown the others.
 
-import ./heaviest { Finite }
+import ./basics { Finite }
 import ./moments { norm }
 
 // A number that may be too large or too small for a float. Unless it's zero, its case holds the

@@ -1,6 +1,6 @@
 // Decides whether a report rests on too few items.
 
-import ./heaviest { Few }
+import ./basics { Few }
 import ./report { Report }
 
 // The order of the items decides how their samples round, so one part in a billion is forgiven.
