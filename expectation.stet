@@ -1,7 +1,7 @@
 // The mean of the terms over all of the items, which for a rare event is its chance.
 
-import ./basics { Few, Finite, Item }
-import ./cascade { Summary }
+import ./basics { Few, Finite }
+import ./term_sums { TermSums }
 import ./terms { SignedLog, Terms }
 import ./verdict { is_enough, is_too_few, rounded_down }
 
@@ -38,38 +38,6 @@ pub data Expectations {
   weight: ExpectationVerdict,
   // One for each measurement, in the order that they were given.
   measurements: List<ExpectationVerdict>,
-}
-
-// The terms of each expectation, for a group of items.
-pub type TermSums {
-  weight: Terms,
-  columns: List<Terms>,
-  // The items that have been summed. This is never stored.
-  items: ProofOnly<List<Item>> = proof_only([]),
-}
-
-pub TermSums is Summary {
-  fn new(width: Size) -> TermSums {
-    TermSums { weight: Terms.zeros(0), columns: List.filled(width, Terms.zeros(0)) }
-  }
-
-  fn width(self) -> Size { @columns.size }
-
-  spec fn summed(self) -> [Item] { @items }
-
-  fn add(edit self, log_weight: Finite, measurements: [F64]) {
-    @items = proof_only(@items + [Item { log_weight, measurements }])
-    @weight = terms.combine(@weight, Terms.single(log_weight, 1.0))
-    for i, measurement in measurements {
-      @columns[i] = terms.combine(@columns[i], Terms.single(log_weight, measurement))
-    }
-  }
-
-  fn merge(edit self, other: TermSums) {
-    @items = proof_only(@items + other.items)
-    @weight = terms.combine(@weight, other.weight)
-    for i, column in other.columns { @columns[i] = terms.combine(@columns[i], column) }
-  }
 }
 
 // `weighted` sums up the items that have any weight, and `weightless` counts the others.

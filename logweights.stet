@@ -5,12 +5,13 @@ pub module
 
 import ./basics { is_finite }
 import ./cascade { Cascade }
-import ./expectation { TermSums }
+import ./expectation
 import ./heaviest {
   Heaviest, are_heaviest, beats, is_heaviest_first, is_ranked, is_runner_up, win_ties,
 }
 import ./report
 import ./sums { Sums }
+import ./term_sums { TermSums }
 import ./terms
 import ./verdict
 

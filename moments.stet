@@ -3,15 +3,9 @@
 // These are kept as averages and distances, and not as sums of powers, so they can't overflow, and
 // a large offset in the measurements doesn't cancel the error away.
 
+import ./norms { fourth_norm, norm }
 import ./precise { Precise }
 import ./weights { Fraction, Mix, Weights }
-
-// Below this, a sum of squares may be missing terms that underflowed.
-const smallest_safe_square = 1e-290
-
-// These bring a number whose square doesn't fit in a float to where it does, without rounding it.
-const huge = F64(1).ldexp(600)
-const tiny = F64(1).ldexp(-600)
 
 // Each field is of the halved measurements, so that the gap between any two fits in a float.
 pub type Moments {
@@ -87,21 +81,4 @@ pub inline fn combine(a: Moments, b: Moments, mix: Mix) -> Moments {
 fn blend(a: Precise, a_share: Fraction, b: Precise, b_share: Fraction) -> Precise {
   gap = b.minus(a)
   if b_share.value() <= 0.5 { a.plus(b_share.of(gap)) } else { b.plus(a_share.of(-gap)) }
-}
-
-// Returns sqrt(x² + y² + z²), even if the squares don't fit in a float.
-pub fn norm(x: F64, y: F64, z: F64) -> F64 {
-  squares = x * x + y * y + z * z
-  if smallest_safe_square <= squares <= F64.max_value() { return squares.sqrt() }
-
-  // A vectorized loop works this out for every measurement, so `hypot` would be too slow here.
-  (scale, back) = if squares <= F64.max_value() { (huge, tiny) } else { (tiny, huge) }
-  back * ((scale * x).powi(2) + (scale * y).powi(2) + (scale * z).powi(2)).sqrt()
-}
-
-// Returns the fourth root of x⁴ + y⁴, even if the powers don't fit in a float. Neither is negative.
-fn fourth_norm(x: F64, y: F64) -> F64 {
-  (larger, smaller) = if x >= y { (x, y) } else { (y, x) }
-  if smaller == 0.0 { return larger }
-  larger * (1.0 + (smaller / larger).powi(4)).sqrt().sqrt()
 }

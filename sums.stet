@@ -1,4 +1,4 @@
-// All that's remembered of a group of items: their weights, and the moments of each measurement.
+// All that a report needs of a group of items: their weights, and the moments of each measurement.
 
 import ./basics { Finite, Item }
 import ./cascade { Summary }

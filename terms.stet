@@ -5,7 +5,7 @@
 // measures zero can't drown the others.
 
 import ./basics { Finite }
-import ./moments { norm }
+import ./norms { norm }
 
 // A number that may be too large or too small for a float. Unless it's zero, its case holds the
 // natural logarithm of its size.
