@@ -4,6 +4,7 @@
 pub module
 
 import ./basics { is_finite }
+import ./cap { cap_of_split, is_cap_among }
 import ./cascade { Cascade }
 import ./expectation
 import ./heaviest {
@@ -285,32 +286,4 @@ pub fn Accumulator.expectations(self) -> Expectations fails Problem {
 
   if @count == 0 { fail :no_items }
   expectation.of(@terms.total(), @weightless, @held.few)
-}
-
-// The cap is the heaviest weight that's left out of `held`, or if none is, the last one in it.
-spec fn is_cap_among(all: [Item], held: [Item], log_cap: F64) -> Bool {
-  opaque
-
-  if every item: Item { not is_left_out(item, all, held) } {
-    held.last() is some(lightest) and log_cap == lightest.log_weight
-  } else {
-    (any item: Item { is_left_out(item, all, held) and item.log_weight == log_cap })
-      and every item: Item {
-        not is_left_out(item, all, held) or item.log_weight <= log_cap
-      }
-  }
-}
-
-spec fn is_left_out(item: Item, all: [Item], held: [Item]) -> Bool {
-  held.count_of(item) < all.count_of(item)
-}
-
-proof fn cap_of_split(all: [Item], held: [Item], others: [Item], log_cap: F64) {
-  require every item: Item {
-    held.count_of(item) + others.count_of(item) == all.count_of(item)
-  }
-
-  require report.is_cap(log_cap, held, others)
-
-  claim is_cap_among(all, held, log_cap)
 }

@@ -1,6 +1,7 @@
 // What an accumulator says about its items.
 
 import ./basics { Finite, Item }
+import ./cap { is_cap }
 import ./cascade { Cascade }
 import ./sums { Sums }
 import ./weights
@@ -84,16 +85,6 @@ fn sums_of(held: [Item], width: Size, log_cap: F64) -> Sums {
   }
 
   cascade.total()
-}
-
-// The cap is the heaviest weight that isn't held. If every item is held, it's the lightest of them.
-pub spec fn is_cap(log_cap: F64, held: [Item], others: [Item]) -> Bool {
-  if others.size == 0 {
-    return held.last() is some(lightest) and log_cap == lightest.log_weight
-  }
-
-  (any item in others { item.log_weight == log_cap })
-    and every item in others { item.log_weight <= log_cap }
 }
 
 fn log_cap_of(held: [Item], rest: Sums) -> F64 {
