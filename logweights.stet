@@ -7,9 +7,7 @@ import ./basics { is_finite }
 import ./cap { cap_of_split, is_cap_among }
 import ./cascade { Cascade }
 import ./expectation
-import ./heaviest {
-  Heaviest, are_heaviest, beats, is_heaviest_first, is_ranked, is_runner_up, win_ties,
-}
+import ./heaviest { Heaviest, are_heaviest, beats, is_heaviest_first, is_runner_up }
 import ./report
 import ./sums { Sums }
 import ./term_sums { TermSums }
@@ -76,7 +74,6 @@ pub type Accumulator {
   weighted: ProofOnly<List<Item>> = proof_only([]),
 }
   claim are_heaviest(@held.items, @held.few, @weighted)
-  claim win_ties(@held.items, @held.few, @weighted)
   claim is_runner_up(@runner_up, @held.few, @weighted)
   claim @rest.width == @width and every item in @held.items { item.measurements.size == @width }
   // Each item that has any weight is either held or in the sums, exactly once.
@@ -137,7 +134,6 @@ pub fn Accumulator.add(edit self, log_weight: F64, measurements: [F64]) fails Pr
   @terms.add(log_weight, measurements)
   hold_or_sum(edit @held, edit @rest, edit @runner_up, log_weight, measurements, @weighted)
   @weighted = proof_only(@weighted + [Item { log_weight, measurements }])
-  proof heaviest.ties_settle_weights(@held.items, @held.few, @weighted)
 }
 
 // Holds the item if it's among the heaviest, and sums whichever item is then left out.
@@ -153,12 +149,13 @@ inline fn hold_or_sum(
 
   proved require is_finite(item) and measurements.size == rest.width
   proved require every each in held.items { each.measurements.size == rest.width }
-  proved require win_ties(held.items, held.few, seen) and is_runner_up(runner_up, held.few, seen)
+  proved require are_heaviest(held.items, held.few, seen)
+    and is_runner_up(runner_up, held.few, seen)
 
   claim never panics
   claim held.few == old held.few and rest.width == old rest.width
   claim every each in held.items { each.measurements.size == rest.width }
-  claim win_ties(held.items, held.few, seen + [item])
+  claim are_heaviest(held.items, held.few, seen + [item])
   claim is_runner_up(runner_up, held.few, seen + [item])
   claim every each: Item {
     held.items.count_of(each) + rest.count_of(each)
@@ -209,7 +206,7 @@ pub fn Accumulator.merge(edit self, other: Accumulator) fails Problem {
   @rest.merge(other.rest)
   for at, item in other.held.items {
     invariant every each in @held.items { each.measurements.size == @width }
-    invariant win_ties(@held.items, @held.few, old @weighted + other.held.items[..at])
+    invariant are_heaviest(@held.items, @held.few, old @weighted + other.held.items[..at])
     invariant is_runner_up(@runner_up, @held.few, old @weighted + other.held.items[..at])
     invariant every each: Item {
       @held.items.count_of(each) + @rest.count_of(each) + other.held.items[at..].count_of(each)
@@ -229,8 +226,6 @@ pub fn Accumulator.merge(edit self, other: Accumulator) fails Problem {
   if other.runner_up is some(item) and beats(item.log_weight, item.measurements, @runner_up) {
     @runner_up = item
   }
-
-  proof heaviest.ties_settle_weights(@held.items, @held.few, @weighted)
 }
 
 // Reports on the items so far, and says whether too few of them dominate. More can be added later.
@@ -239,10 +234,6 @@ pub fn Accumulator.assess(self) -> Verdict fails Problem {
   claim if succeeds {
     are_heaviest(result.report().heaviest, @held.few, @weighted)
       and is_heaviest_first(result.report().heaviest)
-  }
-
-  claim if succeeds {
-    win_ties(result.report().heaviest, @held.few, @weighted) and is_ranked(result.report().heaviest)
   }
 
   claim if succeeds {
@@ -261,8 +252,9 @@ pub fn Accumulator.assess(self) -> Verdict fails Problem {
     warnings.size > 0 and identical(warnings, verdict.warnings_for(report, @held.few))
   }
 
-  // Every item reaches the lowest floor, so if there are any, one is held.
-  prove heaviest.reaching(@weighted, -F64.infinity()) == @weighted.size
+  // Every item ranks at least as high as the lowest bar, so if there are any, one is held.
+  spec lowest = Item { log_weight: F64.min_value(), measurements: [] }
+  prove heaviest.count_at_least(@weighted, lowest) == @weighted.size
 
   if @held.items.is_empty() { fail :no_weight }
   rest = @rest.total()
