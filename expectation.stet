@@ -1,9 +1,10 @@
 // The mean of the terms over all of the items, which for a rare event is its chance.
 
 import ./basics { Few, Finite }
+import ./enough { is_enough, is_too_few }
+import ./printing { samples_text }
 import ./term_sums { TermSums }
 import ./terms { SignedLog, Terms }
-import ./verdict { is_enough, is_too_few, rounded_down }
 
 pub data Expectation {
   value: SignedLog,
@@ -20,7 +21,7 @@ pub data TooFewSamples { samples: Finite }
 
 TooFewSamples is Shown {
   fn text(self) -> Text {
-    "the expectation rests on only {rounded_down(@samples)} samples"
+    "the expectation rests on only {samples_text(@samples)} samples"
   }
 }
 

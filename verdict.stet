@@ -1,10 +1,9 @@
 // Decides whether a report rests on too few items.
 
 import ./basics { Few }
+import ./enough { is_enough, is_too_few }
+import ./printing { samples_text }
 import ./report { Report }
-
-// The order of the items decides how their samples round, so one part in a billion is forgiven.
-const nearly_all = 0.999_999_999
 
 pub type Warning =
   | heaviest_items(F64)  // The items that were held aside carry this share: half or more.
@@ -17,8 +16,8 @@ Warning is Shown {
       :heaviest_items(share) =>
         "the heaviest items carry {(100.0 * share).to_fixed(1)}% of the weight"
       :few_effective_samples(samples) =>
-        "the weights amount to only {rounded_down(samples)} samples"
-      :thin_mean(at, samples) => "mean {at} rests on only {rounded_down(samples)} samples"
+        "the weights amount to only {samples_text(samples)} samples"
+      :thin_mean(at, samples) => "mean {at} rests on only {samples_text(samples)} samples"
     }
   }
 }
@@ -36,29 +35,6 @@ pub spec fn Verdict.report(self) -> Report {
   match self {
     :balanced(report) | :dominated(report, _) => report
   }
-}
-
-// If `few` items carry half of a sum, it has at most 4 * few effective samples. Asking for a
-// quarter more than that means that rounding can't let such a sum through.
-pub fn is_too_few(effective_samples: F64, few: Few) -> Bool {
-  falls_short(effective_samples, 5.0 * F64(few))
-}
-
-fn falls_short(samples: F64, target: F64) -> Bool { samples < target * nearly_all }
-
-// Prints a warning's samples to one decimal, so that they never look like enough.
-pub fn rounded_down(samples: F64) -> Text {
-  tenths = (10.0 * samples).ceil()
-  next = tenths / 10.0
-  is_short = falls_short(samples, next) or crosses_a_threshold(samples, next)
-  (if is_short { (tenths - 1.0) / 10.0 } else { next }).to_fixed(1)
-}
-
-// Whether, for some `few`, the samples are too few and the next tenth is enough. From 100 million
-// on, a billionth is a tenth or more, so even a tenth that's below a threshold can be enough.
-fn crosses_a_threshold(samples: F64, next: F64) -> Bool {
-  threshold = 5.0 * (next / nearly_all / 5.0).round()
-  falls_short(samples, threshold) and not falls_short(next, threshold)
 }
 
 pub fn judge(take report: Report, few: Few) -> Verdict {
@@ -97,11 +73,6 @@ pub spec fn is_well_spread(report: Report, few: Few) -> Bool {
 spec fn is_mean_well_spread(report: Report, at: Int, few: Few) -> Bool {
   (report.estimate.means.get(at) is some(plain) and is_enough(plain.effective_samples, few))
     and (report.capped.means.get(at) is some(capped) and is_enough(capped.effective_samples, few))
-}
-
-// Five times `few` is enough, and so is one part in a billion less.
-pub spec fn is_enough(effective_samples: F64, few: Few) -> Bool {
-  effective_samples >= 5.0 * F64(few) * 0.999_999_999
 }
 
 // Every warning that applies, in order, with the number that it's about.
