@@ -15,7 +15,7 @@ fn drifting(i: Int) -> Cascade<Sums> {
 fn expect_drifted(cascade: Cascade<Sums>) {
   total = cascade.total()
   expect total.weights.sum == F64(long_run)
-  expect total.columns[0].mean().is_near(1e12 + 0.5, 0.01)
+  expect total.columns[0].mean_by_weight().is_near(1e12 + 0.5, 0.01)
 
   // That's as many as adding the items would take, so memory grows just as slowly.
   expect cascade.batches.size == 3

@@ -33,7 +33,7 @@ pub type Problem =
   | bad_log_weight
   | bad_measurement(Int)  // This holds the measurement's position.
   | wrong_width(Int)      // This holds the number of measurements that was expected.
-  | wrong_few(Int)        // This holds the `few` that the other accumulator would have needed.
+  | wrong_few(Int)        // This holds the `few` of the accumulator that refused the merge.
   | too_many_items
   | no_weight
   | no_items

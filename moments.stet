@@ -8,71 +8,82 @@ import ./precise { Precise }
 import ./weights { Fraction, Mix, Weights }
 
 // Each field is of the halved measurements, so that the gap between any two fits in a float.
+// Those named `by_weight` weigh each item by w, and those named `by_square` weigh it by w².
 pub type Moments {
-  // The mean, by weight.
-  average: F64,
-  // The mean and the standard deviation, by squared weight.
-  center: F64,
-  spread: F64,
+  half_mean_by_weight: F64,
+  half_mean_by_square: F64,
+  // The standard deviation around that second mean.
+  half_deviation_by_square: F64,
   // The fourth root of Σ w⁴x⁴, over sqrt(Σ w²). This is mostly set by the largest terms.
-  peak: F64,
+  half_peak: F64,
   // What rounding took from the two means. The error comes from the gaps between means, which can
   // lie far below their last digits. With `Precise` fields, adding an item wouldn't be vectorized.
-  average_remainder: F64 = 0.0,
-  center_remainder: F64 = 0.0,
+  remainder_by_weight: F64 = 0.0,
+  remainder_by_square: F64 = 0.0,
 }
 
 // The moments of a group that has one item.
 pub fn Moments.single(measurement: F64) -> Moments {
   half = 0.5 * measurement
-  Moments { average: half, center: half, spread: 0.0, peak: half.abs() }
+  Moments {
+    half_mean_by_weight: half,
+    half_mean_by_square: half,
+    half_deviation_by_square: 0.0,
+    half_peak: half.abs(),
+  }
 }
 
-fn Moments.precise_average(self) -> Precise {
-  Precise { nearest: @average, remainder: @average_remainder }
+fn Moments.precise_half_by_weight(self) -> Precise {
+  Precise { nearest: @half_mean_by_weight, remainder: @remainder_by_weight }
 }
 
-fn Moments.precise_center(self) -> Precise {
-  Precise { nearest: @center, remainder: @center_remainder }
+fn Moments.precise_half_by_square(self) -> Precise {
+  Precise { nearest: @half_mean_by_square, remainder: @remainder_by_square }
 }
 
-pub fn Moments.mean(self) -> F64 { 2.0 * @average }
+pub fn Moments.mean_by_weight(self) -> F64 { 2.0 * @half_mean_by_weight }
 
 // The mean's standard error, which is sqrt(Σ w²(x - mean)²) / Σ w.
 pub fn Moments.error(self, weights: Weights) -> F64 {
   scale = weights.squares.sqrt() / weights.sum
-  2.0 * (scale * @spread).hypot(scale * @precise_center().minus(@precise_average()))
+  half_gap = @precise_half_by_square().minus(@precise_half_by_weight())
+  2.0 * (scale * @half_deviation_by_square).hypot(scale * half_gap)
 }
 
 // How many items the mean really rests on. It's 0 if the terms are all zero, or too close to it for
 // a float to tell how they compare.
 pub fn Moments.effective_samples(self, weights: Weights) -> F64 {
-  root_mean_square = @center.hypot(@spread)
-  if root_mean_square < F64.smallest_normal() { return 0.0 }
+  half_root_mean_square = @half_mean_by_square.hypot(@half_deviation_by_square)
+  if half_root_mean_square < F64.smallest_normal() { return 0.0 }
 
   // This is (Σ wx)² / Σ w²x². It uses the terms' signs, since many that cancel out would otherwise
   // hide a few that carry the mean.
-  in_sum = weights.effective_samples() * (@average / root_mean_square).powi(2)
+  in_sum = weights.effective_samples() * (@half_mean_by_weight / half_root_mean_square).powi(2)
 
   // That's small for any mean near zero, however many items agree on it. Such a mean rests on the
   // items that make up its noise, and there are (Σ w²x²)² / Σ w⁴x⁴ of those.
-  in_squares = (root_mean_square / @peak).powi(4)
+  in_squares = (half_root_mean_square / @half_peak).powi(4)
   max(in_sum, in_squares)
 }
 
 // The moments of two groups together.
 pub inline fn combine(a: Moments, b: Moments, mix: Mix) -> Moments {
-  (a_center, b_center) = (a.precise_center(), b.precise_center())
-  average = blend(a.precise_average(), mix.a.share, b.precise_average(), mix.b.share)
-  center = blend(a_center, mix.a.amplitude.squared(), b_center, mix.b.amplitude.squared())
-  between = mix.a.amplitude.of(mix.b.amplitude.of(b_center.minus(a_center)))
+  (a_by_weight, b_by_weight) = (a.precise_half_by_weight(), b.precise_half_by_weight())
+  (a_by_square, b_by_square) = (a.precise_half_by_square(), b.precise_half_by_square())
+  by_weight = blend(a_by_weight, mix.a.share, b_by_weight, mix.b.share)
+  by_square = blend(a_by_square, mix.a.amplitude.squared(), b_by_square, mix.b.amplitude.squared())
+  between = mix.a.amplitude.of(mix.b.amplitude.of(b_by_square.minus(a_by_square)))
   Moments {
-    average: average.nearest,
-    center: center.nearest,
-    spread: norm(mix.a.amplitude.of(a.spread), mix.b.amplitude.of(b.spread), between),
-    peak: fourth_norm(mix.a.amplitude.of(a.peak), mix.b.amplitude.of(b.peak)),
-    average_remainder: average.remainder,
-    center_remainder: center.remainder,
+    half_mean_by_weight: by_weight.nearest,
+    half_mean_by_square: by_square.nearest,
+    half_deviation_by_square: norm(
+      mix.a.amplitude.of(a.half_deviation_by_square),
+      mix.b.amplitude.of(b.half_deviation_by_square),
+      between,
+    ),
+    half_peak: fourth_norm(mix.a.amplitude.of(a.half_peak), mix.b.amplitude.of(b.half_peak)),
+    remainder_by_weight: by_weight.remainder,
+    remainder_by_square: by_square.remainder,
   }
 }
 

@@ -98,7 +98,7 @@ fn estimate_of(group: Sums) -> Estimate {
     log_total: group.weights.log_total(),
     effective_samples: group.weights.effective_samples(),
     means: group.columns.map(column => Mean {
-      value: column.mean(),
+      value: column.mean_by_weight(),
       error: column.error(group.weights),
       effective_samples: column.effective_samples(group.weights),
     }),

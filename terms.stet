@@ -7,6 +7,18 @@
 import ./basics { Finite }
 import ./norms { norm }
 
+// The exponential of a number keeps all of its digits from about -708 to 709, and this is a round
+// number inside that range.
+const largest_safe_exponent = 700.0
+
+// Taking 1 from a ratio below this loses at most two digits, which isn't worth avoiding.
+const smallest_close_ratio = 0.99
+
+// If two terms are nearly equal though their log weights are further apart than this, their
+// measurements make up for it. The two factors' distances from 1 are then large and cancel each
+// other, so working from those would keep no more digits than the ratio has.
+const largest_close_log_gap = 1.0
+
 // A number that may be too large or too small for a float. Unless it's zero, its case holds the
 // natural logarithm of its size.
 pub type SignedLog = zero | positive(Finite) | negative(Finite)
@@ -116,7 +128,8 @@ fn ratio_of(a: Term, b: Term) -> F64 {
 
   log_gap = a.log_weight - b.log_weight
   measured = a.measurement / b.measurement
-  if log_gap.abs() < 700.0 and F64.smallest_normal() <= measured.abs() <= F64.max_value() {
+  if log_gap.abs() < largest_safe_exponent
+      and F64.smallest_normal() <= measured.abs() <= F64.max_value() {
     return log_gap.exp() * measured
   }
 
@@ -132,7 +145,7 @@ fn ratio_of(a: Term, b: Term) -> F64 {
 // that the ratio has rounded away.
 fn ratio_less_one(a: Term, b: Term, ratio: F64) -> F64 {
   log_gap = a.log_weight - b.log_weight
-  if ratio < 0.99 or log_gap.abs() > 1.0 { return ratio - 1.0 }
+  if ratio < smallest_close_ratio or log_gap.abs() > largest_close_log_gap { return ratio - 1.0 }
 
   measured_less_one = (a.measurement - b.measurement) / b.measurement
   log_gap.expm1() * (1.0 + measured_less_one) + measured_less_one
