@@ -15,12 +15,16 @@
 ## Other rules
 - If an item is wrong in several ways, it's refused for its log weight first, then for the number of measurements, then for the first measurement that isn't finite, and then for the count.
 - If a merge is wrong in several ways, it's refused for the number of measurements first, then for the count, and then for what's held aside.
-- An item of zero weight needs real measurements. A NaN is refused, so a draw that misses needs stand-ins such as 0, or it isn't counted.
 - When measurements break a tie in weight, 0 and -0 count as equal, so either item may be held.
 - Measurements of both signs err toward being flagged. Normal ones around zero need about 150 items of equal weight to be balanced, and a few thousand if the log weights have a standard deviation of 1.
 - An error that few items carry isn't flagged, if its mean or expectation isn't: 1,000 successes give a balanced "1 ± 0", and one failure among them a balanced "0.999 ± 0.001". Measuring the failures gets both flagged.
 - A mean that's too small for a float is "0 ± 0", and flagged with 0 samples, as when the items that saw an event weigh e^-800 of the others. The expectation serves that user.
+- A mean's error is a float too. Below about 1e-308 it starts to lose digits, and below 5e-324 it's 0.
 - If a measurement's weighted terms are so small that √(Σw²x² / Σw²) is under about 4.5e-308, a float can no longer compare them, so its mean has 0 effective samples and is flagged. Its expectation has no such limit.
-- If the held items carry exactly half of the weight, rounding can decide whether that warning is given. Such a result is flagged for its samples either way.
+- An expectation's terms that cancel may leave a trace of rounding, of either sign, in place of `:zero`.
+- An expectation's terms that are nearly equal give their small error, down to the last bit of their measurements or log weights. But if their log weights are far apart, and their measurements make up for it, they're only told apart to about 1e-16 times that gap.
+- A shift of the log weights that doesn't itself round changes no bit of the means, or of an expectation's relative error and samples.
+- The held items' share has no allowance for rounding, so if they carry exactly half of the weight, rounding can decide whether that warning is given. Such a result is flagged for its samples either way.
+- A warning's text rounds its samples down to one decimal, but a number within one part in a billion of the next tenth prints as that tenth, so 49 events print as 49.0. The number that the warning carries isn't rounded.
 - From 100 million samples on, one part in a billion is a tenth or more, so a tenth that's just under a threshold can itself be enough. A number isn't rounded up to the next tenth if, for any `few`, the number is too few and that tenth is enough: 999,999,998.95 prints as 999999998.9.
 - Thin means are warned of in the order of their measurements.
